@@ -1,0 +1,26 @@
+# Notes
+
+## Open questions about the spec
+- **May two machines trade hosts at the same instant?** Taken as no, since the list has to be safe
+  partway through. Moves happen one at a time, so a swap parks one machine on a third host, and
+  costs three moves. Two full hosts with no room anywhere else stay as they are.
+- **May a host that's overloaded at noon take a machine that only works at night?** Taken as no.
+  After a move, its destination is within capacity in every hour, for both resources.
+- **Should machines that are marked apart, but already share a host, be separated?** The spec only
+  says that they're never brought together, so no move is spent on parting them.
+- **Should hosts be emptied?** The spec regrets wasted hosts, but asks for few moves. So the caller
+  chooses, and by default a fleet with no overload is left alone.
+
+## Rules that must always hold
+1. No move overloads its destination in any hour, even partway through the list.
+2. A pinned machine stays put.
+3. Machines that are marked to stay apart are never brought together, even partway through the list.
+4. There are never more moves than the budget allows.
+5. Making the listed moves in order gives exactly the placement that's handed back. A refused call
+   leaves the placement as it was.
+6. Every overload that remains is reported once, with its exact load, and nothing else is.
+
+## Other rules
+- A load that equals the capacity isn't an overload.
+- A profile with no hours is refused, since a machine of unknown load would seem to fit anywhere.
+- A machine that's listed twice in one group isn't kept apart from itself.

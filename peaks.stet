@@ -1,0 +1,1 @@
+// Places virtual machines on hosts by their hourly loads.
