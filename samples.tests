@@ -1,0 +1,13 @@
+// Short ways to write a fleet in a test.
+
+import ./fleet { Host, Machine }
+
+// A machine that uses no memory.
+pub fn using(cpu: [u32]) -> Machine { Machine { cpu: copy cpu, memory: List.filled(cpu.size, 0) } }
+
+pub fn pinned(cpu: [u32]) -> Machine { Machine { ..using(cpu), is_pinned: true } }
+
+// Hosts with these processor capacities, and 100 of memory each.
+pub fn hosts_of(capacities: [u32]) -> List<Host> {
+  capacities.map(cpu => Host { cpu, memory: 100 })
+}
