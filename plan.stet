@@ -1,0 +1,78 @@
+// What the controller gets back, and the terms in which the claims describe it. The spec functions
+// are written from SPEC.md's words, and no code runs them.
+
+import ./fleet { Fleet, Resource }
+
+// An hour in which a host's machines need more of a resource than it has.
+pub data Overload { host: Int, hour: Int, resource: Resource, load: Int, capacity: Int }
+
+// How much of a resource a machine uses in an hour.
+pub spec fn use_of(fleet: Fleet, machine: Int, hour: Int, resource: Resource) -> Int {
+  each = fleet.machines.get(machine) else return 0
+  (if resource is :cpu { each.cpu.get(hour) } else { each.memory.get(hour) }) else 0
+}
+
+pub spec fn capacity_of(fleet: Fleet, host: Int, resource: Resource) -> Int {
+  each = fleet.hosts.get(host) else return 0
+  if resource is :cpu { each.cpu } else { each.memory }
+}
+
+// What the machines on a host use together.
+pub spec fn load_of(
+  fleet: Fleet,
+  placement: [Int],
+  host: Int,
+  hour: Int,
+  resource: Resource,
+) -> Int {
+  range_list(0, placement.size).sum(machine => {
+    if placement[machine] == host { use_of(fleet, machine, hour, resource) } else { 0 }
+  })
+}
+
+pub spec fn is_overloaded(
+  fleet: Fleet,
+  placement: [Int],
+  host: Int,
+  hour: Int,
+  resource: Resource,
+) -> Bool {
+  load_of(fleet, placement, host, hour, resource) > capacity_of(fleet, host, resource)
+}
+
+// The overload is a real one, and its numbers are exact.
+pub spec fn is_accurate(fleet: Fleet, placement: [Int], overload: Overload) -> Bool {
+  0 <= overload.host < fleet.hosts.size
+    and 0 <= overload.hour < fleet.hours()
+    and overload.load == load_of(fleet, placement, overload.host, overload.hour, overload.resource)
+    and overload.capacity == capacity_of(fleet, overload.host, overload.resource)
+    and overload.load > overload.capacity
+}
+
+pub spec fn mentions(overloads: [Overload], host: Int, hour: Int, resource: Resource) -> Bool {
+  any each in overloads {
+    each.host == host and each.hour == hour and each.resource == resource
+  }
+}
+
+// By host, then by hour, and then the processor before memory.
+pub spec fn comes_before(a: Overload, b: Overload) -> Bool {
+  if a.host != b.host { return a.host < b.host }
+  if a.hour != b.hour { return a.hour < b.hour }
+  a.resource is :cpu and b.resource is :memory
+}
+
+// The list has every overload of this placement, once and in order, and nothing else.
+pub spec fn is_exact_report(fleet: Fleet, placement: [Int], overloads: [Overload]) -> Bool {
+  (every overload in overloads { is_accurate(fleet, placement, overload) })
+    and (every i in 1..overloads.size { comes_before(overloads[i - 1], overloads[i]) })
+    and every host in 0..fleet.hosts.size {
+      every hour in 0..fleet.hours() {
+        every resource: Resource {
+          if is_overloaded(fleet, placement, host, hour, resource) {
+            mentions(overloads, host, hour, resource)
+          }
+        }
+      }
+    }
+}
