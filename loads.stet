@@ -2,7 +2,8 @@
 
 import ./fleet { Fleet, Resource, is_well_formed }
 import ./plan {
-  Overload, comes_before, is_accurate, is_exact_report, is_overloaded, load_of, mentions, use_of,
+  Move, Overload, after_move, comes_before, is_accurate, is_exact_report, is_overloaded, load_of,
+  mentions, use_of,
 }
 
 // One resource's load, by host and then by hour.
@@ -36,6 +37,82 @@ fn add(edit load: [Int], profile: [u32]) {
   claim every hour in 0..load.size { load[hour] == (old load)[hour] + profile[hour] }
 
   for hour, amount in profile { load[hour] += amount }
+}
+
+fn subtract(edit load: [Int], profile: [u32]) {
+  require load.size == profile.size
+  claim every hour in 0..load.size { load[hour] == (old load)[hour] - profile[hour] }
+
+  for hour, amount in profile { load[hour] -= amount }
+}
+
+// The move is between two hosts, and starts where its machine is.
+pub spec fn is_possible(fleet: Fleet, placement: [Int], move: Move) -> Bool {
+  0 <= move.machine < placement.size
+    and move.from == placement[move.machine]
+    and move.to != move.from
+    and 0 <= move.to < fleet.hosts.size
+}
+
+// Whether a move's destination would be within its capacity in every hour.
+pub fn has_room(
+  loads: Loads,
+  fleet: Fleet,
+  placement: [Int],
+  move: Move,
+  resource: Resource,
+) -> Bool {
+  proved require is_well_formed(fleet, placement), is_possible(fleet, placement, move)
+  proved require are_exact(loads, fleet, placement, resource)
+  claim result == every hour in 0..fleet.hours() {
+    not is_overloaded(fleet, after_move(placement, move), move.to, hour, resource)
+  }
+
+  capacity = fleet.hosts[move.to].capacity(resource)
+  for hour, amount in fleet.machines[move.machine].profile(resource) {
+    invariant every earlier in 0..hour {
+      not is_overloaded(fleet, after_move(placement, move), move.to, earlier, resource)
+    }
+
+    proof load_after_move(fleet, placement, move, move.to, hour, resource)
+    if loads[move.to][hour] + amount > capacity { return false }
+  }
+
+  true
+}
+
+// Updates the loads for a move that's about to be made.
+pub fn shift(edit loads: Loads, fleet: Fleet, placement: [Int], move: Move, resource: Resource) {
+  proved require is_well_formed(fleet, placement), is_possible(fleet, placement, move)
+  proved require are_exact(loads, fleet, placement, resource)
+  claim are_exact(loads, fleet, after_move(placement, move), resource)
+
+  profile = fleet.machines[move.machine].profile(resource)
+  subtract(edit loads[move.from], profile)
+  add(edit loads[move.to], profile)
+  prove every host in 0..loads.size {
+    every hour in 0..fleet.hours() {
+      loads[host][hour] == load_of(fleet, after_move(placement, move), host, hour, resource)
+    }
+  } by {
+    load_after_move(fleet, placement, move, host, hour, resource)
+  }
+}
+
+pub proof fn load_after_move(
+  fleet: Fleet,
+  placement: [Int],
+  move: Move,
+  host: Int,
+  hour: Int,
+  resource: Resource,
+) {
+  require is_possible(fleet, placement, move)
+
+  spec amount = use_of(fleet, move.machine, hour, resource)
+  claim load_of(fleet, after_move(placement, move), host, hour, resource)
+    == load_of(fleet, placement, host, hour, resource)
+      + (if host == move.to { amount } else if host == move.from { -amount } else { 0 })
 }
 
 proof fn one_more_machine(fleet: Fleet, placement: [Int], machine: Int, resource: Resource) {

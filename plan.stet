@@ -3,6 +3,8 @@
 
 import ./fleet { Fleet, Resource }
 
+pub data Move { machine: Int, from: Int, to: Int }
+
 // An hour in which a host's machines need more of a resource than it has.
 pub data Overload { host: Int, hour: Int, resource: Resource, load: Int, capacity: Int }
 
@@ -75,4 +77,46 @@ pub spec fn is_exact_report(fleet: Fleet, placement: [Int], overloads: [Overload
         }
       }
     }
+}
+
+pub spec fn must_stay_apart(fleet: Fleet, a: Int, b: Int) -> Bool {
+  a != b and any group in fleet.apart { group.has(a) and group.has(b) }
+}
+
+pub spec fn after_move(placement: [Int], move: Move) -> [Int] {
+  if 0 <= move.machine < placement.size {
+    placement.with_item_at(move.machine, move.to)
+  } else {
+    placement
+  }
+}
+
+pub spec fn after_moves(start: [Int], moves: [Move]) -> [Int] {
+  claim result.size == start.size
+
+  last = moves.last() else return start
+  after_move(after_moves(start, moves[..moves.size - 1]), last)
+}
+
+// The machine isn't pinned, and goes from where it is to another host. There it meets none that it
+// must stay apart from, and leaves no hour overloaded.
+pub spec fn is_allowed(fleet: Fleet, placement: [Int], move: Move) -> Bool {
+  placement.size == fleet.machines.size
+    and 0 <= move.machine < placement.size
+    and not fleet.machines[move.machine].is_pinned
+    and move.from == placement[move.machine]
+    and move.to != move.from
+    and 0 <= move.to < fleet.hosts.size
+    and (every other in 0..placement.size {
+      if must_stay_apart(fleet, move.machine, other) { placement[other] != move.to }
+    })
+    and every hour in 0..fleet.hours() {
+      not is_overloaded(fleet, after_move(placement, move), move.to, hour, :cpu)
+        and not is_overloaded(fleet, after_move(placement, move), move.to, hour, :memory)
+    }
+}
+
+// Each move is allowed once those before it have been made.
+pub spec fn is_workable(fleet: Fleet, start: [Int], moves: [Move]) -> Bool {
+  every i, move in moves { is_allowed(fleet, after_moves(start, moves[..i]), move) }
 }

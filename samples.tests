@@ -1,6 +1,7 @@
 // Short ways to write a fleet in a test.
 
 import ./fleet { Host, Machine }
+import ./plan { Move }
 
 // A machine that uses no memory.
 pub fn using(cpu: [u32]) -> Machine { Machine { cpu: copy cpu, memory: List.filled(cpu.size, 0) } }
@@ -11,3 +12,5 @@ pub fn pinned(cpu: [u32]) -> Machine { Machine { ..using(cpu), is_pinned: true }
 pub fn hosts_of(capacities: [u32]) -> List<Host> {
   capacities.map(cpu => Host { cpu, memory: 100 })
 }
+
+pub fn move(machine: Int, from: Int, to: Int) -> Move { Move { machine, from, to } }
