@@ -1,0 +1,182 @@
+// The search's working copy of the fleet, on which moves are tried and taken back.
+
+import ./apart { Memberships, list_memberships }
+import ./fleet { Fleet, is_well_formed }
+import ./loads { sum_profiles }
+import ./plan { Move }
+import ./room { Room }
+
+pub data HostState {
+  cpu: Room,
+  memory: Room,
+  residents: List<Int> = [],
+  // The search is clearing this host, so nothing may be sent to it.
+  is_closed: Bool = false,
+}
+
+pub fn HostState.is_overloaded(self) -> Bool { @cpu.least < 0 or @memory.least < 0 }
+
+// The hours in which a machine uses the most.
+pub data PeakHours { cpu: Size, memory: Size }
+
+pub type Board {
+  pub readonly fleet: read Fleet,
+  pub readonly placement: List<Int>,
+  pub readonly hosts: List<HostState>,
+  pub readonly moves: List<Move> = [],
+  pub readonly peak_hours: List<PeakHours>,
+  // These turn an amount of each resource into a share of all that the fleet has.
+  pub readonly cpu_weight: F64,
+  pub readonly memory_weight: F64,
+  memberships: Memberships,
+  // Each machine's position among its host's residents.
+  seats: List<Int>,
+}
+
+// The fleet has to have a machine.
+pub fn Board.new(fleet: Fleet, placement: [Int]) -> Board {
+  proved require is_well_formed(fleet, placement)
+
+  cpu = sum_profiles(fleet, placement, :cpu)
+  memory = sum_profiles(fleet, placement, :memory)
+  var hosts = List<HostState>(), seats = List<Int>()
+  for host, has in fleet.hosts {
+    hosts.push(HostState {
+      cpu: Room.new(has.cpu, cpu[host]),
+      memory: Room.new(has.memory, memory[host]),
+    })
+  }
+
+  for machine, host in placement {
+    seats.push(hosts[host].residents.size)
+    hosts[host].residents.push(machine)
+  }
+
+  Board {
+    fleet,
+    placement: copy placement,
+    hosts,
+    peak_hours: fleet.machines.map(each => PeakHours {
+      cpu: peak_hour(each.cpu),
+      memory: peak_hour(each.memory),
+    }),
+    cpu_weight: weight_of(fleet.hosts.sum(host => Int(host.cpu))),
+    memory_weight: weight_of(fleet.hosts.sum(host => Int(host.memory))),
+    memberships: list_memberships(fleet),
+    seats,
+  }
+}
+
+fn peak_hour(profile: [u32]) -> Size {
+  profile.find_max_by(amount => amount) else panic("a profile has at least one hour")
+}
+
+// A fleet may have none of a resource, and its overloads still count.
+fn weight_of(total: Int) -> F64 { 1.0 / F64(max(total, 1)) }
+
+pub fn Board.weigh(self, cpu: Int, memory: Int) -> F64 {
+  F64(cpu) * @cpu_weight + F64(memory) * @memory_weight
+}
+
+// How hard a machine is to place, going by its peaks.
+pub fn Board.bulk(self, machine: Int) -> F64 {
+  uses = @fleet.machines[machine]
+  @weigh(uses.cpu[@peak_hours[machine].cpu], uses.memory[@peak_hours[machine].memory])
+}
+
+pub fn Board.set_closed(edit self, host: Int, is_closed: Bool) {
+  @hosts[host].is_closed = is_closed
+}
+
+// Makes a move, which the caller knows to be allowed.
+pub fn Board.move(edit self, machine: Int, to: Int) {
+  @moves.push(Move { machine, from: @placement[machine], to })
+  @relocate(machine, to)
+}
+
+// Takes back all but the first `kept` moves.
+pub fn Board.undo_to(edit self, kept: Int) {
+  while @moves.size > kept and @moves.pop() is some(move) { @relocate(move.machine, move.from) }
+}
+
+fn Board.relocate(edit self, machine: Int, to: Int) {
+  uses = @fleet.machines[machine]
+  seat = @seats[machine]
+
+  edit source = @hosts[@placement[machine]]
+  source.cpu.release(uses.cpu)
+  source.memory.release(uses.memory)
+  _ = source.residents.swap_remove(seat)
+  if source.residents.get(seat) is some(neighbor) { @seats[neighbor] = seat }
+
+  edit destination = @hosts[to]
+  destination.cpu.admit(uses.cpu)
+  destination.memory.admit(uses.memory)
+  @seats[machine] = destination.residents.size
+  destination.residents.push(machine)
+  @placement[machine] = to
+}
+
+// The machines on a host that this one must stay apart from.
+pub fn Board.rivals_on(self, host: Int, machine: Int) -> List<Int> {
+  var rivals = List<Int>()
+  for group in @memberships[machine] {
+    for other in @fleet.apart[group] {
+      if @placement[other] == host and other != machine { rivals.push_unique(other) }
+    }
+  }
+
+  rivals
+}
+
+// How well a machine suits a host. Less is better, and the earlier fields count first.
+type Fit { wakes_host: Bool, rise: F64, room_left: F64 }
+
+fn Fit.beats(self, other: Fit) -> Bool {
+  if @wakes_host != other.wakes_host { return other.wakes_host }
+  if @rise != other.rise { @rise < other.rise } else { @room_left < other.room_left }
+}
+
+// Returns the open host whose valleys suit the machine best: the one whose peaks would rise least,
+// and then the fullest. An empty host is the last resort.
+pub fn Board.best_host(self, machine: Int) -> Int? {
+  uses = @fleet.machines[machine]
+  peaks = @peak_hours[machine]
+  var best: Int? = none, best_fit = Fit { wakes_host: true, rise: F64.infinity(), room_left: 0.0 }
+  for host, state in @hosts {
+    // Two lower bounds on the rise come first, so that few hosts have all of their hours read.
+    var cpu = state.cpu.rise_at_own_peak(uses.cpu)
+    var memory = state.memory.rise_at_own_peak(uses.memory)
+    if @fit_that_beats(best_fit, state, cpu, memory) is none { continue }
+    if state.is_closed or host == @placement[machine] { continue }
+
+    cpu = max(cpu, state.cpu.rise_at(uses.cpu, peaks.cpu))
+    memory = max(memory, state.memory.rise_at(uses.memory, peaks.memory))
+    if @fit_that_beats(best_fit, state, cpu, memory) is none { continue }
+
+    cpu = state.cpu.rise(uses.cpu)
+    memory = state.memory.rise(uses.memory)
+    fit = @fit_that_beats(best_fit, state, cpu, memory) else continue
+    if @rivals_on(host, machine).is_empty() { (best, best_fit) = (host, fit) }
+  }
+
+  best
+}
+
+// The fit of a machine that raises a host's peaks by this much, if there's room and it's better.
+inline fn Board.fit_that_beats(
+  self,
+  best: Fit,
+  state: HostState,
+  cpu_rise: Int,
+  memory_rise: Int,
+) -> Fit? {
+  if (cpu_rise > state.cpu.least) | (memory_rise > state.memory.least) { return none }
+  fit = Fit {
+    wakes_host: state.residents.is_empty(),
+    rise: @weigh(cpu_rise, memory_rise),
+    room_left: @weigh(state.cpu.least - cpu_rise, state.memory.least - memory_rise),
+  }
+
+  if fit.beats(best) { fit } else { none }
+}

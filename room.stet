@@ -1,0 +1,48 @@
+// What a host has left of one resource, hour by hour.
+
+pub type Room {
+  // Negative in an overloaded hour.
+  pub readonly by_hour: List<Int>,
+  // The host's peak, which is kept because it alone rules out most hosts for most machines.
+  pub readonly tightest_hour: Size = 0,
+  pub readonly least: Int = 0,
+}
+
+pub fn Room.new(capacity: Int, load: [Int]) -> Room {
+  var room = Room { by_hour: load.map(amount => capacity - amount) }
+  room.find_peak()
+  room
+}
+
+pub fn Room.admit(edit self, profile: [u32]) {
+  for hour, amount in profile { @by_hour[hour] -= amount }
+  @find_peak()
+}
+
+pub fn Room.release(edit self, profile: [u32]) {
+  for hour, amount in profile { @by_hour[hour] += amount }
+  @find_peak()
+}
+
+fn Room.find_peak(edit self) {
+  @tightest_hour = @by_hour.find_min_by(left => left) else panic("a profile has at least one hour")
+  @least = @by_hour[@tightest_hour]
+}
+
+// How much the host's peak would rise with this machine on it. That's 0 for a machine that lies
+// wholly in the host's valleys, and more than `least` for one that doesn't fit.
+pub simd fn Room.rise(self, profile: [u32]) -> Int {
+  require profile.size == @by_hour.size
+
+  var least_after = @least
+  for hour, amount in profile { least_after = min(least_after, @by_hour[hour] - amount) }
+  @least - least_after
+}
+
+// A lower bound on `rise`, from the hour of the host's peak.
+pub fn Room.rise_at_own_peak(self, profile: [u32]) -> Int { profile[@tightest_hour] }
+
+// A lower bound on `rise`, from any one hour.
+pub fn Room.rise_at(self, profile: [u32], hour: Size) -> Int {
+  @least - @by_hour[hour] + profile[hour]
+}
