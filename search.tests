@@ -1,0 +1,47 @@
+import ./fleet { Machine }
+import ./samples { hosts_of, move, pinned, using }
+
+test "a fleet with no overload is left alone" {
+  fleet = Fleet { machines: [using([9, 1]), using([1, 9])], hosts: hosts_of([10, 10]) }
+  expect propose(fleet, [0, 0], 9).is_empty()
+  expect propose(Fleet { machines: [], hosts: hosts_of([1]) }, [], 9).is_empty()
+}
+
+test "a day machine joins a night machine" {
+  machines = [pinned([7, 1]), using([7, 1]), using([2, 1]), using([1, 7])]
+  expect propose(Fleet { machines, hosts: hosts_of([10, 10, 10]) }, [0, 0, 1, 2], 9)
+    == [move(1, 0, 2)]
+}
+
+test "the machine that moves is the one that uses the scarce resource" {
+  machines = [using([8]), Machine { cpu: [1], memory: [60] }, Machine { cpu: [1], memory: [50] }]
+  expect propose(Fleet { machines, hosts: hosts_of([10, 10]) }, [0, 0, 0], 9) == [move(2, 0, 1)]
+}
+
+test "two small machines go if the large one fits nowhere" {
+  fleet = Fleet { machines: [using([9]), using([2]), using([3])], hosts: hosts_of([10, 2, 3]) }
+  expect propose(fleet, [0, 0, 0], 9) == [move(2, 0, 2), move(1, 0, 1)]
+}
+
+test "a small budget goes first to the hosts that it can clear, and then to the worst" {
+  machines = [pinned([9]), using([8]), using([7]), pinned([9]), using([2]), pinned([9]), using([3])]
+  fleet = Fleet { machines, hosts: hosts_of([10, 10, 10, 99]) }
+  budget = each(0..6)
+  all = [move(6, 2, 3), move(4, 1, 3), move(1, 0, 3), move(2, 0, 3)]
+  expect propose(fleet, [0, 0, 0, 1, 1, 2, 2], budget) == all.first_items(budget)
+}
+
+test "an overload that can't be ended is lessened, by the machines that add to it" {
+  fleet = Fleet {
+    machines: [pinned([12, 0]), using([0, 5]), using([3, 0])],
+    hosts: hosts_of([10, 10]),
+  }
+
+  expect propose(fleet, [0, 0, 0], 9) == [move(2, 0, 1)]
+}
+
+test "a host that has been cleared takes a machine in its valley" {
+  machines = [pinned([6, 0]), using([6, 0]), pinned([0, 6]), using([0, 8])]
+  fleet = Fleet { machines, hosts: hosts_of([10, 10, 6]) }
+  expect propose(fleet, [0, 0, 1, 1], 9) == [move(1, 0, 2), move(3, 1, 0)]
+}
