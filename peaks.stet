@@ -1,1 +1,42 @@
 // Places virtual machines on hosts by their hourly loads.
+
+import ./fleet { Fleet, Problem, is_well_formed }
+import ./harm { does_no_harm, workable_moves_do_no_harm }
+import ./loads { find_overloads }
+import ./plan { Plan, after_moves, is_exact_report, is_workable }
+import ./replay { replay }
+import ./search
+
+// Plans at most `budget` moves that relieve the fleet's overloads. The placement has each machine's
+// host, and is rewritten to what it will be after those moves.
+export fn rebalance(fleet: Fleet, edit placement: [Int], budget: Int) -> Plan fails Problem {
+  claim succeeds == (is_well_formed(fleet, old placement) and budget >= 0)
+  claim if fails { placement == old placement }
+  claim if succeeds { result.moves.size <= budget }
+  claim if succeeds { is_workable(fleet, old placement, result.moves) }
+  claim if succeeds { placement == after_moves(old placement, result.moves) }
+  claim if succeeds { is_exact_report(fleet, placement, result.overloads) }
+
+  // The controller may stop after any number of the moves, and no harm is done.
+  claim if succeeds {
+    every made in 0..result.moves.size + 1 {
+      does_no_harm(fleet, old placement, after_moves(old placement, result.moves[..made]))
+    }
+  }
+
+  fleet.validate(placement)
+  if budget < 0 { fail :negative_budget }
+
+  moves = search.propose(fleet, placement, budget)
+  if moves.size > budget { panic("the search went over its budget") }
+  end = replay(fleet, placement, moves) else panic("the search proposed a move that breaks a rule")
+  prove every made in 0..moves.size + 1 {
+    does_no_harm(fleet, placement, after_moves(placement, moves[..made]))
+  } by {
+    workable_moves_do_no_harm(fleet, placement, moves, made)
+  }
+
+  overloads = find_overloads(fleet, end)
+  placement.copy_from(end)
+  Plan { moves, overloads }
+}

@@ -8,6 +8,13 @@ pub data Move { machine: Int, from: Int, to: Int }
 // An hour in which a host's machines need more of a resource than it has.
 pub data Overload { host: Int, hour: Int, resource: Resource, load: Int, capacity: Int }
 
+pub data Plan {
+  // To be made in this order, each after the one before it has finished.
+  moves: List<Move>,
+  // Those that remain after the last move.
+  overloads: List<Overload>,
+}
+
 // How much of a resource a machine uses in an hour.
 pub spec fn use_of(fleet: Fleet, machine: Int, hour: Int, resource: Resource) -> Int {
   each = fleet.machines.get(machine) else return 0

@@ -1,0 +1,68 @@
+import ./fleet { Host, Machine }
+import ./model
+import ./plan { Overload }
+import ./samples { hosts_of, move, pinned, using }
+
+test "the placement is rewritten, and what can't be helped is reported" {
+  fleet = Fleet {
+    machines: [pinned([12, 1]), using([3, 1]), using([1, 9])],
+    hosts: hosts_of([10, 10]),
+  }
+
+  var placement = [0, 0, 1]
+  plan = rebalance(fleet, edit placement, 5)
+  expect plan.moves == [move(1, 0, 1)] and placement == [0, 1, 1]
+  expect plan.overloads == [Overload { host: 0, hour: 0, resource: :cpu, load: 12, capacity: 10 }]
+}
+
+test "a refused call leaves the placement alone" {
+  fleet = Fleet { machines: [using([9]), using([9])], hosts: hosts_of([10, 10]) }
+  var placement = [0, 0]
+  expect rebalance(fleet, edit placement, -1) fails :negative_budget
+  expect rebalance(Fleet { ..fleet, apart: [[2]] }, edit placement, 1) fails :unknown_machine(0)
+  expect placement == [0, 0]
+}
+
+// Plans, and then checks the plan against the model.
+fn expect_sound_plan(fleet: Fleet, start: [Int], budget: Int) {
+  var placement = copy start, expected = copy start
+  plan = rebalance(fleet, edit placement, budget)
+  for each in plan.moves {
+    expected = model.moved(fleet, expected, each) else panic("a bad move")
+  }
+
+  expect plan.moves.size <= budget and placement == expected
+  expect plan.overloads == model.overloads_of(fleet, placement)
+
+  // The search doesn't stop while one more move would help.
+  if plan.moves.size == budget { return }
+  for next in model.neighbors(fleet, placement) {
+    expect model.overloads_of(fleet, next) == plan.overloads
+  }
+}
+
+test "plans for crowded fleets keep every rule" {
+  for seed in 0..600 {
+    (fleet, start) = model.random_fleet(u64(seed), 1 + seed % 14, 1 + seed % 5)
+    expect_sound_plan(fleet, start, if seed % 3 == 0 { seed % 4 } else { Int.max_value() })
+  }
+}
+
+type Third = Int where 0 <= it < 3
+
+test "plans for any numbers keep every rule" (
+  rows: [([u32; 4], Third); 6],
+  capacities: [[u32; 2]; 3],
+  budget: Size,
+) {
+  var fleet = Fleet {
+    machines: [],
+    hosts: capacities.map(has => Host { cpu: has[0], memory: has[1] }),
+  }
+
+  for (uses, _) in rows {
+    fleet.machines.push(Machine { cpu: copy uses[..2], memory: copy uses[2..] })
+  }
+
+  expect_sound_plan(fleet, rows.map(row => Int(row.1)), budget)
+}
