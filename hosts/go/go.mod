@@ -1,0 +1,3 @@
+module example.com/peaks
+
+go 1.23

@@ -1,0 +1,2 @@
+#include "lib/peaks_rt.c"
+#include "lib/peaks_try.c"

@@ -1,0 +1,95 @@
+// Package peaks places virtual machines on hosts by their hourly loads.
+//
+// Machines, hosts, groups and hours are all named by their positions, from 0.
+package peaks
+
+import (
+	"errors"
+	"fmt"
+)
+
+// Machine is a virtual machine's use in each hour. Every profile in a fleet covers the same hours.
+// The units are the caller's, such as millicores and MiB.
+type Machine struct {
+	CPU, Memory []uint32
+	Pinned      bool
+}
+
+// Host is a host's capacity, in the same units.
+type Host struct {
+	CPU, Memory uint32
+}
+
+// Fleet is all that the controller knows, apart from where the machines are.
+type Fleet struct {
+	Machines []Machine
+	Hosts    []Host
+	// Apart lists groups of machines. None is moved to a host that holds another of its group.
+	Apart [][]int
+}
+
+// Options says what a plan may do.
+type Options struct {
+	// Budget is the most moves that a plan may have. With 0, overloads are only reported.
+	Budget int
+}
+
+// Move is one migration.
+type Move struct {
+	Machine, From, To int
+}
+
+// Resource is CPU or Memory.
+type Resource string
+
+const (
+	CPU    Resource = "cpu"
+	Memory Resource = "memory"
+)
+
+// Overload is an hour in which a host's machines need more of a resource than it has.
+type Overload struct {
+	Host, Hour     int
+	Resource       Resource
+	Load, Capacity int64
+}
+
+// Plan is what Rebalance decided.
+type Plan struct {
+	// Moves are to be made in this order, each after the one before it has finished.
+	Moves []Move
+	// Overloads are those that remain after the last move, by host, hour and resource.
+	Overloads []Overload
+}
+
+var (
+	// ErrInvalid is wrapped by the error for a request that makes no sense.
+	ErrInvalid = errors.New("peaks: invalid request")
+	// ErrStopped is wrapped by the error for a call that ran out of memory or met a bug.
+	ErrStopped = errors.New("peaks: the library stopped")
+)
+
+// Rebalance plans moves that relieve the fleet's overloads. The placement has each machine's host,
+// and is rewritten to what it will be after those moves. On an error it's left as it was.
+//
+// Any number of goroutines may call at once, each with its own placement. They may share a fleet,
+// which nothing may change during a call.
+func Rebalance(fleet Fleet, placement []int, options Options) (Plan, error) {
+	// A call that stops makes no promise about what it was editing, so it gets a copy.
+	draft := make([]int64, len(placement))
+	for machine, host := range placement {
+		draft[machine] = int64(host)
+	}
+	plan, err := callLibrary(fleet, draft, options)
+	if err != nil {
+		return Plan{}, err
+	}
+	for machine, host := range draft {
+		placement[machine] = int(host)
+	}
+	return plan, nil
+}
+
+func invalid(format string, args ...any) error {
+	return fmt.Errorf("%w: %s", ErrInvalid, fmt.Sprintf(format, args...))
+}

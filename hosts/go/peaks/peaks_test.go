@@ -1,0 +1,80 @@
+package peaks_test
+
+import (
+	"errors"
+	"reflect"
+	"slices"
+	"strings"
+	"testing"
+
+	"example.com/peaks/peaks"
+)
+
+// Two day machines overload host 0, and host 1 is only busy at night.
+func dayAndNight() (peaks.Fleet, []int) {
+	return peaks.Fleet{
+		Machines: []peaks.Machine{
+			{CPU: []uint32{7, 1}, Memory: []uint32{4, 5}, Pinned: true},
+			{CPU: []uint32{7, 1}, Memory: []uint32{4, 4}},
+			{CPU: []uint32{1, 7}, Memory: []uint32{4, 4}},
+		},
+		Hosts: []peaks.Host{{CPU: 10, Memory: 8}, {CPU: 10, Memory: 8}},
+	}, []int{0, 0, 1}
+}
+
+func expectPlan(t *testing.T, fleet peaks.Fleet, placement []int, options peaks.Options, want peaks.Plan, end []int) {
+	t.Helper()
+	plan, err := peaks.Rebalance(fleet, placement, options)
+	if err != nil || !reflect.DeepEqual(plan, want) || !slices.Equal(placement, end) {
+		t.Errorf("got %+v, %v and %v, but wanted %+v and %v", plan, placement, err, want, end)
+	}
+}
+
+func TestMovesAndRewritesThePlacement(t *testing.T) {
+	fleet, placement := dayAndNight()
+	want := peaks.Plan{Moves: []peaks.Move{{Machine: 1, From: 0, To: 1}}}
+	expectPlan(t, fleet, placement, peaks.Options{Budget: 5}, want, []int{0, 1, 1})
+}
+
+func TestReportsWhatMayNotBeMoved(t *testing.T) {
+	want := peaks.Plan{Overloads: []peaks.Overload{
+		{Host: 0, Hour: 0, Resource: peaks.CPU, Load: 14, Capacity: 10},
+		{Host: 0, Hour: 1, Resource: peaks.Memory, Load: 9, Capacity: 8},
+	}}
+	fleet, placement := dayAndNight()
+	expectPlan(t, fleet, placement, peaks.Options{Budget: 0}, want, []int{0, 0, 1})
+	fleet.Apart = [][]int{nil, {1, 2}}
+	expectPlan(t, fleet, placement, peaks.Options{Budget: 5}, want, []int{0, 0, 1})
+}
+
+func TestEmptyFleet(t *testing.T) {
+	expectPlan(t, peaks.Fleet{}, nil, peaks.Options{Budget: 5}, peaks.Plan{}, nil)
+}
+
+func TestRefusals(t *testing.T) {
+	type request struct {
+		fleet     peaks.Fleet
+		placement []int
+		options   peaks.Options
+	}
+	for message, spoil := range map[string]func(*request){
+		"has no hours":           func(r *request) { r.fleet.Machines[0].CPU = nil },
+		"a profile of machine 2": func(r *request) { r.fleet.Machines[2].Memory = nil },
+		"one entry for each":     func(r *request) { r.placement = r.placement[:2] },
+		"machine 2 is on a host": func(r *request) { r.placement[2] = -1 },
+		"group 1 names":          func(r *request) { r.fleet.Apart = [][]int{{0}, {3}} },
+		"budget is negative":     func(r *request) { r.options.Budget = -1 },
+	} {
+		r := request{options: peaks.Options{Budget: 5}}
+		r.fleet, r.placement = dayAndNight()
+		spoil(&r)
+		before := slices.Clone(r.placement)
+		_, err := peaks.Rebalance(r.fleet, r.placement, r.options)
+		if !errors.Is(err, peaks.ErrInvalid) || !strings.Contains(err.Error(), message) {
+			t.Errorf("wanted %q, but got %v", message, err)
+		}
+		if !slices.Equal(r.placement, before) {
+			t.Errorf("%q changed the placement", message)
+		}
+	}
+}
