@@ -180,3 +180,23 @@ inline fn Board.fit_that_beats(
 
   if fit.beats(best) { fit } else { none }
 }
+
+// Returns at most `count` open hosts that could hold the machine if others left, starting with
+// those that seem to lack the least room.
+pub fn Board.nearest_hosts(self, machine: Int, count: Int) -> List<Int> {
+  uses = @fleet.machines[machine]
+  peaks = @peak_hours[machine]
+  var nearest = List<(F64, Int)>()
+  for host, state in @hosts {
+    has = @fleet.hosts[host]
+    if state.is_closed or host == @placement[machine] { continue }
+    if uses.cpu[peaks.cpu] > has.cpu or uses.memory[peaks.memory] > has.memory { continue }
+
+    lack = @weigh(state.cpu.lack(uses.cpu, peaks.cpu), state.memory.lack(uses.memory, peaks.memory))
+    if nearest.size == count and lack >= nearest[count - 1].0 { continue }
+    nearest.insert(nearest.partition_point(each => each.0 <= lack), (lack, host))
+    nearest.truncate(count)
+  }
+
+  nearest.map(each => each.1)
+}

@@ -7,15 +7,21 @@ import ./fleet { Resource }
 // What a host has to shed, and what each machine that may leave it would give.
 pub data Excess { needs: List<Need>, offers: List<Offer> }
 
-pub fn Excess.of(board: Board, host: Int) -> Excess {
+// With a guest, this is what the host would have to shed in order to take that machine.
+pub fn Excess.of(board: Board, host: Int, guest: Int? = none) -> Excess {
   state = board.hosts[host]
   var needs = List<Need>(), slots = List<(Resource, Size)>()
   for resource in Resource.all {
     room = if resource is :cpu { state.cpu.by_hour[..] } else { state.memory.by_hour[..] }
     weight = if resource is :cpu { board.cpu_weight } else { board.memory_weight }
     for hour, left in room {
-      if left >= 0 { continue }
-      needs.push(Need { amount: -left, weight })
+      var amount = -left
+      if guest is some(machine) {
+        amount += board.fleet.machines[machine].profile(resource)[hour]
+      }
+
+      if amount <= 0 { continue }
+      needs.push(Need { amount, weight })
       slots.push((resource, hour))
     }
   }

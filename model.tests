@@ -84,3 +84,24 @@ pub fn random_fleet(seed: u64, machine_count: Int, host_count: Int) -> (Fleet, L
 
   (fleet, placement)
 }
+
+// The fewest moves that end every overload, by trying them all, or none if no list does.
+pub fn fewest_moves(fleet: Fleet, start: [Int]) -> Int? {
+  var seen = Set<List<Int>>(), frontier: List<List<Int>> = [copy start], moves = 0
+  while not frontier.is_empty() {
+    if frontier.any(placement => overloads_of(fleet, placement).is_empty()) { return moves }
+    var next = List<List<Int>>()
+    for placement in frontier {
+      for neighbor in neighbors(fleet, placement) {
+        if seen.has(neighbor) { continue }
+        seen.add(neighbor)
+        next.push(neighbor)
+      }
+    }
+
+    frontier = next
+    moves += 1
+  }
+
+  none
+}

@@ -66,3 +66,23 @@ test "plans for any numbers keep every rule" (
 
   expect_sound_plan(fleet, rows.map(row => Int(row.1)), budget)
 }
+
+test "small fleets are mostly cleared if they can be, and by the fewest moves" {
+  set_time_limit(120s)
+  var solvable = 0, solved = 0, shortest = 0
+  for seed in 0..1500 {
+    (fleet, start) = model.random_fleet(u64(seed), 8, 4)
+    fewest = model.fewest_moves(fleet, start) else continue
+    if fewest == 0 { continue }
+    var placement = copy start
+    plan = rebalance(fleet, edit placement, 99)
+    solvable += 1
+    if plan.overloads.is_empty() { solved += 1 }
+    if plan.overloads.is_empty() and plan.moves.size == fewest { shortest += 1 }
+  }
+
+  // The search is a heuristic. These are its measured scores, which mustn't get worse.
+  expect solvable == 940
+  expect solved >= 819
+  expect shortest >= 765
+}

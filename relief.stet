@@ -1,81 +1,87 @@
-// Moves machines off overloaded hosts. Each `limit` here is the most moves that the board may have
-// afterward.
+// Decides which overloaded hosts get the budget, and how hard to try for each.
 
 import ./board { Board }
 import ./cover
+import ./evict { Reach, full_patience }
 import ./excess { Excess }
 
+const max_depth = 2
+
+// Plans with up to this many moves more than a host's fewest are tried in order of their length.
+// After those, any plan will do.
+const max_counted_detours = 2
+
+// An overloaded host that's waiting for its next attempt.
+type Job {
+  host: Int,
+  // The moves that it would take if there were room everywhere.
+  fewest: Int,
+  // How many more the next attempt may use.
+  detours: Int = 0,
+  severity: F64,
+}
+
+fn is_sooner(a: Job, b: Job) -> Bool {
+  (a_moves, b_moves) = (a.fewest + a.detours, b.fewest + b.detours)
+  if a_moves != b_moves { return a_moves < b_moves }
+  if a.severity != b.severity { a.severity > b.severity } else { a.host < b.host }
+}
+
 // Clears as many hosts as it can, starting with those that take the fewest moves.
-pub fn clear_hosts(edit board: Board, limit: Int) {
-  var jobs = List<Job>()
+pub fn clear_hosts(edit board: Board, budget: Int) {
+  var jobs = Heap<Job>()
   for host, state in board.hosts {
     if not state.is_overloaded() { continue }
     excess = Excess.of(board, host)
-    jobs.push(Job {
-      host,
-      fewest: cover.choose(excess.needs, excess.offers).size,
-      severity: excess.total(),
-    })
+    if not cover.can_cover(excess.needs, excess.offers) { continue }
+    fewest = cover.choose(excess.needs, excess.offers).size
+    jobs.push(Job { host, fewest, severity: excess.total() }, is_sooner)
   }
 
-  jobs.sort_with(is_sooner)
-  for job in jobs { _ = clear(edit board, job.host, limit) }
-}
-
-// An overloaded host, and the moves that it would take if there were room everywhere.
-type Job { host: Int, fewest: Int, severity: F64 }
-
-fn is_sooner(a: Job, b: Job) -> Bool {
-  if a.fewest != b.fewest { a.fewest < b.fewest } else { a.severity > b.severity }
-}
-
-// Ends all of a host's overloads, or else changes nothing and returns false.
-fn clear(edit board: Board, host: Int, limit: Int) -> Bool {
-  start = board.moves.size
-  var excess = Excess.of(board, host)
-  while cover.can_cover(excess.needs, excess.offers) {
-    leaving = cover.choose(excess.needs, excess.offers)
-    if leaving.size > limit - start { break }
-
-    var stuck = Set<Int>()
-    for machine in leaving {
-      if not send_away(edit board, machine) { stuck.add(machine) }
+  while board.moves.size < budget and jobs.pop(is_sooner) is some(job) {
+    if not attempt(edit board, job, budget) and job.detours <= max_counted_detours {
+      jobs.push(Job { ..job, detours: job.detours + 1 }, is_sooner)
     }
+  }
+}
 
-    if stuck.is_empty() { return true }
-    board.undo_to(start)
-    excess.rule_out(stuck)
+fn attempt(edit board: Board, job: Job, budget: Int) -> Bool {
+  is_counted = job.detours <= max_counted_detours
+  limit = if is_counted { min(board.moves.size + job.fewest + job.detours, budget) } else { budget }
+  for depth in 0..=min(job.detours, max_depth) {
+    if evict.clear(edit board, job.host, Reach { limit, depth }) { return true }
   }
 
   false
 }
 
 // Lessens the overloads that can't be ended, starting with the worst host.
-pub fn ease_hosts(edit board: Board, limit: Int) {
+pub fn ease_hosts(edit board: Board, budget: Int) {
   var overloaded = List<(F64, Int)>()
   for host, state in board.hosts {
     if state.is_overloaded() { overloaded.push((Excess.of(board, host).total(), host)) }
   }
 
   overloaded.sort_by(((severity, _)) => -severity)
-  for (_, host) in overloaded { ease(edit board, host, limit) }
+  for depth in 0..=1 {
+    for (_, host) in overloaded {
+      board.set_closed(host, true)
+      ease(edit board, host, Reach { limit: budget, depth })
+      board.set_closed(host, false)
+    }
+  }
 }
 
-fn ease(edit board: Board, host: Int, limit: Int) {
-  var stuck = Set<Int>()
-  while board.moves.size < limit {
+// Every machine that would help is offered a direct move, even once patience has run out.
+fn ease(edit board: Board, host: Int, reach: Reach) {
+  var stuck = Set<Int>(), patience = full_patience
+  while board.moves.size < reach.limit {
     var excess = Excess.of(board, host)
     excess.rule_out(stuck)
     leaving = cover.choose(excess.needs, excess.offers)
     if leaving.is_empty() { return }
     for machine in leaving {
-      if board.moves.size == limit { return }
-      if not send_away(edit board, machine) { stuck.add(machine) }
+      if not evict.send_away(edit board, machine, reach, edit patience) { stuck.add(machine) }
     }
   }
-}
-
-fn send_away(edit board: Board, machine: Int) -> Bool {
-  board.move(machine, board.best_host(machine) else return false)
-  true
 }

@@ -46,3 +46,8 @@ pub fn Room.rise_at_own_peak(self, profile: [u32]) -> Int { profile[@tightest_ho
 pub fn Room.rise_at(self, profile: [u32], hour: Size) -> Int {
   @least - @by_hour[hour] + profile[hour]
 }
+
+// How much room a machine lacks, going only by the host's peak hour and its own.
+pub fn Room.lack(self, profile: [u32], peak_hour: Size) -> Int {
+  max(max(@rise_at_own_peak(profile), @rise_at(profile, peak_hour)) - @least, 0)
+}

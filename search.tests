@@ -45,3 +45,41 @@ test "a host that has been cleared takes a machine in its valley" {
   fleet = Fleet { machines, hosts: hosts_of([10, 10, 6]) }
   expect propose(fleet, [0, 0, 1, 1], 9) == [move(1, 0, 2), move(3, 1, 0)]
 }
+
+test "a machine is moved out of another's way first, if the budget allows both moves" {
+  fleet = Fleet { machines: [pinned([7]), using([7]), using([4])], hosts: hosts_of([10, 10, 4]) }
+  expect propose(fleet, [0, 0, 1], 2) == [move(2, 1, 2), move(1, 0, 1)]
+  expect propose(fleet, [0, 0, 1], 1).is_empty()
+}
+
+test "several machines make way for a large one" {
+  machines = [pinned([7]), using([9]), using([3]), using([4])]
+  fleet = Fleet { machines, hosts: hosts_of([10, 10, 3, 4]) }
+  expect propose(fleet, [0, 0, 1, 1], 9) == [move(3, 1, 3), move(2, 1, 2), move(1, 0, 1)]
+}
+
+test "a rival makes way, unless it's pinned" {
+  var fleet = Fleet {
+    machines: [pinned([7]), using([7]), using([1])],
+    hosts: hosts_of([10, 10, 1]),
+    apart: [[1, 2]],
+  }
+
+  expect propose(fleet, [0, 0, 1], 9) == [move(2, 1, 2), move(1, 0, 1)]
+  fleet.machines[2].is_pinned = true
+  expect propose(fleet, [0, 0, 1], 9).is_empty()
+}
+
+test "two machines swap by way of a third host, whose room is then used again" {
+  // Only host 2 can hold machine 0 while machine 1 takes its place, or hold machine 2 at all.
+  movable = [using([6, 1]), using([0, 9]), using([8, 8])]
+  machines = movable.list() + [pinned([7, 0]), pinned([4, 1]), pinned([3, 0])]
+  fleet = Fleet { machines, hosts: hosts_of([10, 10, 8, 10]) }
+  swap = [move(0, 0, 2), move(1, 1, 0), move(0, 2, 1)]
+  expect propose(fleet, [0, 1, 3, 0, 1, 3], 9) == swap.list() + [move(2, 3, 2)]
+}
+
+test "two full hosts can't swap, as neither could take the first machine" {
+  machines = [pinned([6, 0]), using([6, 0]), pinned([0, 6]), using([0, 6])]
+  expect propose(Fleet { machines, hosts: hosts_of([10, 10]) }, [0, 0, 1, 1], 9).is_empty()
+}
