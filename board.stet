@@ -5,6 +5,7 @@ import ./fleet { Fleet, is_well_formed }
 import ./loads { sum_profiles }
 import ./plan { Move }
 import ./room { Room }
+import ./shortcuts
 
 pub data HostState {
   cpu: Room,
@@ -98,6 +99,9 @@ pub fn Board.move(edit self, machine: Int, to: Int) {
 pub fn Board.undo_to(edit self, kept: Int) {
   while @moves.size > kept and @moves.pop() is some(move) { @relocate(move.machine, move.from) }
 }
+
+// Reaches the same placement by fewer moves, if it can.
+pub fn Board.take_shortcuts(edit self) { @moves = shortcuts.shorten(@moves, @hosts.size) }
 
 fn Board.relocate(edit self, machine: Int, to: Int) {
   uses = @fleet.machines[machine]

@@ -18,6 +18,7 @@ pub fn propose(fleet: Fleet, placement: [Int], budget: Int) -> List<Move> {
     relief.clear_hosts(edit board, budget)
     if board.moves.size == before { relief.ease_hosts(edit board, budget) }
     if board.moves.size == before { break }
+    board.take_shortcuts()
   }
 
   board.moves

@@ -1,0 +1,37 @@
+import random
+import ./model
+import ./samples { move }
+
+test "a machine goes straight to a host that had room all along" {
+  expect shorten([move(0, 0, 1), move(1, 3, 0), move(0, 1, 2)], 4) == [move(0, 0, 2), move(1, 3, 0)]
+}
+
+test "a machine waits where it is until its destination has room" {
+  expect shorten([move(0, 0, 1), move(1, 2, 3), move(0, 1, 2)], 4) == [move(1, 2, 3), move(0, 0, 2)]
+}
+
+test "a needless round trip is dropped, but a swap keeps its stop" {
+  expect shorten([move(0, 0, 1), move(0, 1, 0)], 2).is_empty()
+  swap = [move(0, 0, 2), move(1, 1, 0), move(0, 2, 1)]
+  expect shorten(swap, 3) == swap
+}
+
+test "a random walk is still workable once it's shortened, and ends in the same place" {
+  for seed in 0..2_000 {
+    (fleet, start) = model.random_fleet(u64(seed), 7, 4)
+    var rng = random.new(u64(seed + 1)), end = copy start, walk = List<Move>()
+    for _ in 0..40 {
+      machine = rng.below(7)
+      step = move(machine, end[machine], rng.below(4))
+      end = model.moved(fleet, end, step) else continue
+      walk.push(step)
+    }
+
+    var placement = copy start
+    for step in shorten(walk, 4) {
+      placement = model.moved(fleet, placement, step) else panic("a bad move, with seed {seed}")
+    }
+
+    expect placement == end
+  }
+}
