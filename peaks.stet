@@ -3,13 +3,14 @@
 import ./fleet { Fleet, Problem, is_well_formed }
 import ./harm { does_no_harm, workable_moves_do_no_harm }
 import ./loads { find_overloads }
-import ./plan { Plan, after_moves, is_exact_report, is_workable }
+import ./plan { Goal, Plan, after_moves, is_exact_report, is_workable }
 import ./replay { replay }
 import ./search
 
 // Plans at most `budget` moves that relieve the fleet's overloads. The placement has each machine's
 // host, and is rewritten to what it will be after those moves.
-export fn rebalance(fleet: Fleet, edit placement: [Int], budget: Int) -> Plan fails Problem {
+export fn rebalance(fleet: Fleet, edit placement: [Int], budget: Int, goal: Goal = :relieve) -> Plan
+    fails Problem {
   claim succeeds == (is_well_formed(fleet, old placement) and budget >= 0)
   claim if fails { placement == old placement }
   claim if succeeds { result.moves.size <= budget }
@@ -27,7 +28,7 @@ export fn rebalance(fleet: Fleet, edit placement: [Int], budget: Int) -> Plan fa
   fleet.validate(placement)
   if budget < 0 { fail :negative_budget }
 
-  moves = search.propose(fleet, placement, budget)
+  moves = search.propose(fleet, placement, budget, goal)
   if moves.size > budget { panic("the search went over its budget") }
   end = replay(fleet, placement, moves) else panic("the search proposed a move that breaks a rule")
   prove every made in 0..moves.size + 1 {

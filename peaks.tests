@@ -24,9 +24,9 @@ test "a refused call leaves the placement alone" {
 }
 
 // Plans, and then checks the plan against the model.
-fn expect_sound_plan(fleet: Fleet, start: [Int], budget: Int) {
+fn expect_sound_plan(fleet: Fleet, start: [Int], budget: Int, goal: Goal) {
   var placement = copy start, expected = copy start
-  plan = rebalance(fleet, edit placement, budget)
+  plan = rebalance(fleet, edit placement, budget, goal)
   for each in plan.moves {
     expected = model.moved(fleet, expected, each) else panic("a bad move")
   }
@@ -42,9 +42,10 @@ fn expect_sound_plan(fleet: Fleet, start: [Int], budget: Int) {
 }
 
 test "plans for crowded fleets keep every rule" {
+  goal = each(Goal.all)
   for seed in 0..600 {
     (fleet, start) = model.random_fleet(u64(seed), 1 + seed % 14, 1 + seed % 5)
-    expect_sound_plan(fleet, start, if seed % 3 == 0 { seed % 4 } else { Int.max_value() })
+    expect_sound_plan(fleet, start, if seed % 3 == 0 { seed % 4 } else { Int.max_value() }, goal)
   }
 }
 
@@ -54,6 +55,7 @@ test "plans for any numbers keep every rule" (
   rows: [([u32; 4], Third); 6],
   capacities: [[u32; 2]; 3],
   budget: Size,
+  goal: Goal,
 ) {
   var fleet = Fleet {
     machines: [],
@@ -64,7 +66,7 @@ test "plans for any numbers keep every rule" (
     fleet.machines.push(Machine { cpu: copy uses[..2], memory: copy uses[2..] })
   }
 
-  expect_sound_plan(fleet, rows.map(row => Int(row.1)), budget)
+  expect_sound_plan(fleet, rows.map(row => Int(row.1)), budget, goal)
 }
 
 test "small fleets are mostly cleared if they can be, and by the fewest moves" {

@@ -3,6 +3,13 @@
 
 import ./fleet { Fleet, Resource }
 
+// What the budget is spent on.
+pub type Goal =
+  // Only on overloads.
+  | relieve
+  // On overloads first, and then on emptying hosts.
+  | consolidate
+
 pub data Move { machine: Int, from: Int, to: Int }
 
 // An hour in which a host's machines need more of a resource than it has.

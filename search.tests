@@ -83,3 +83,28 @@ test "two full hosts can't swap, as neither could take the first machine" {
   machines = [pinned([6, 0]), using([6, 0]), pinned([0, 6]), using([0, 6])]
   expect propose(Fleet { machines, hosts: hosts_of([10, 10]) }, [0, 0, 1, 1], 9).is_empty()
 }
+
+test "machines that peak at different hours are gathered on one host, by one move each" {
+  fleet = Fleet {
+    machines: [using([8, 1, 1]), using([1, 8, 1]), using([1, 1, 8])],
+    hosts: hosts_of([10, 10, 10]),
+  }
+
+  expect propose(fleet, [0, 1, 2], 9).is_empty()
+  expect propose(fleet, [0, 1, 2], 9, :consolidate) == [move(0, 0, 2), move(1, 1, 2)]
+}
+
+test "no move is spent on a host that can't be wholly emptied" {
+  machines = [using([1]), using([1]), pinned([1]), using([1])]
+  var fleet = Fleet { machines, hosts: hosts_of([10, 10, 10]) }
+  expect propose(fleet, [0, 0, 1, 1], 2, :consolidate).size == 2
+  expect propose(fleet, [0, 0, 1, 1], 1, :consolidate).is_empty()
+  fleet.apart = [[1, 2]]
+  expect propose(fleet, [0, 0, 1, 1], 9, :consolidate).is_empty()
+}
+
+test "overloads get the budget before consolidation does" {
+  machines = [using([1]), pinned([6]), using([6]), pinned([2])]
+  fleet = Fleet { machines, hosts: hosts_of([1, 10, 10]) }
+  expect propose(fleet, [0, 1, 1, 2], 1, :consolidate) == [move(2, 1, 2)]
+}

@@ -35,8 +35,13 @@ func callLibrary(fleet Fleet, placement []int64, options Options) (Plan, error) 
 	lent := lendFleet(&pins, fleet)
 	edited := C.peaks_MutableIntSlice{data: (*C.int64_t)(pin(&pins, placement)), size: count(placement)}
 
+	goal := C.peaks_Goal(C.peaks_Goal_relieve)
+	if options.Consolidate {
+		goal = C.peaks_Goal_consolidate
+	}
+
 	var result C.peaks_PlanOrProblem
-	status := C.peaks_try_rebalance(heap, &lent, edited, C.int64_t(options.Budget), &result)
+	status := C.peaks_try_rebalance(heap, &lent, edited, C.int64_t(options.Budget), goal, &result)
 	if status != C.peaks_RETURNED {
 		return Plan{}, fmt.Errorf("%w: %s", ErrStopped, C.GoString(C.peaks_stopped()))
 	}

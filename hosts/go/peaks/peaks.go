@@ -32,6 +32,8 @@ type Fleet struct {
 type Options struct {
 	// Budget is the most moves that a plan may have. With 0, overloads are only reported.
 	Budget int
+	// Consolidate spends what the overloads leave of the budget on emptying hosts.
+	Consolidate bool
 }
 
 // Move is one migration.

@@ -47,6 +47,14 @@ func TestReportsWhatMayNotBeMoved(t *testing.T) {
 	expectPlan(t, fleet, placement, peaks.Options{Budget: 5}, want, []int{0, 0, 1})
 }
 
+func TestConsolidatesOnlyWhenAsked(t *testing.T) {
+	fleet, _ := dayAndNight()
+	fleet.Machines = fleet.Machines[1:]
+	expectPlan(t, fleet, []int{0, 1}, peaks.Options{Budget: 5}, peaks.Plan{}, []int{0, 1})
+	want := peaks.Plan{Moves: []peaks.Move{{Machine: 0, From: 0, To: 1}}}
+	expectPlan(t, fleet, []int{0, 1}, peaks.Options{Budget: 5, Consolidate: true}, want, []int{1, 1})
+}
+
 func TestEmptyFleet(t *testing.T) {
 	expectPlan(t, peaks.Fleet{}, nil, peaks.Options{Budget: 5}, peaks.Plan{}, nil)
 }
