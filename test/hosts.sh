@@ -6,3 +6,4 @@ stet build peaks.stet --lib c -o hosts/go/peaks/lib
 cd hosts/go
 go vet ./...
 go test -count=1 ./...
+go run ./demo | grep '^After:  0 overloads'

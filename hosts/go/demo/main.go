@@ -1,0 +1,74 @@
+// Demo plays the controller. It makes up a fleet, asks for a plan and prints it.
+package main
+
+import (
+	"flag"
+	"fmt"
+	"log"
+	"time"
+
+	"example.com/peaks/peaks"
+	"example.com/peaks/sample"
+)
+
+const maxLines = 10
+
+func main() {
+	log.SetFlags(0)
+	var shape sample.Shape
+	var options peaks.Options
+	flag.IntVar(&shape.Machines, "machines", 200, "how many machines")
+	flag.IntVar(&shape.Hosts, "hosts", 10, "how many hosts")
+	flag.IntVar(&shape.Hours, "hours", 24, "how many hours each profile has")
+	flag.Float64Var(&shape.Fill, "fill", 0.8, "the share of all processors in use in the busiest hour")
+	flag.Uint64Var(&shape.Seed, "seed", 1, "which fleet to make up")
+	flag.IntVar(&options.Budget, "budget", 100, "the most moves")
+	flag.BoolVar(&options.Consolidate, "consolidate", false, "also empty hosts")
+	flag.Parse()
+	if shape.Machines < 1 || shape.Hosts < 1 || shape.Hours < 1 || !(shape.Fill > 0) {
+		log.Fatal("machines, hosts, hours and fill have to be above 0")
+	}
+	fleet, placement := sample.New(shape)
+
+	// With no budget, a call only reports.
+	report, err := peaks.Rebalance(fleet, placement, peaks.Options{})
+	if err != nil {
+		log.Fatal(err)
+	}
+	fmt.Println("Before:", describe(placement, report.Overloads))
+
+	start := time.Now()
+	plan, err := peaks.Rebalance(fleet, placement, options)
+	if err != nil {
+		log.Fatal(err)
+	}
+	fmt.Printf("Moves:  %d, found in %v\n", len(plan.Moves), time.Since(start).Round(100*time.Microsecond))
+	printSome(plan.Moves, func(move peaks.Move) string {
+		return fmt.Sprintf("machine %d from host %d to host %d", move.Machine, move.From, move.To)
+	})
+
+	fmt.Println("After: ", describe(placement, plan.Overloads))
+	printSome(plan.Overloads, func(each peaks.Overload) string {
+		return fmt.Sprintf("host %d, hour %d: %s %d of %d", each.Host, each.Hour, each.Resource, each.Load, each.Capacity)
+	})
+}
+
+func describe(placement []int, overloads []peaks.Overload) string {
+	used, overloaded := map[int]bool{}, map[int]bool{}
+	for _, host := range placement {
+		used[host] = true
+	}
+	for _, each := range overloads {
+		overloaded[each.Host] = true
+	}
+	return fmt.Sprintf("%d overloads, on %d of the %d hosts in use", len(overloads), len(overloaded), len(used))
+}
+
+func printSome[T any](items []T, line func(T) string) {
+	for _, item := range items[:min(len(items), maxLines)] {
+		fmt.Println("  " + line(item))
+	}
+	if len(items) > maxLines {
+		fmt.Printf("  and %d more\n", len(items)-maxLines)
+	}
+}
