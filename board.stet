@@ -29,6 +29,8 @@ pub type Board {
   // These turn an amount of each resource into a share of all that the fleet has.
   pub readonly cpu_weight: F64,
   pub readonly memory_weight: F64,
+  // How often the search has found no place for a machine. Taking moves back doesn't lower this.
+  pub dead_ends: Int = 0,
   memberships: Memberships,
   // Each machine's position among its host's residents.
   seats: List<Int>,

@@ -2,7 +2,7 @@
 
 import ./board { Board }
 import ./cover
-import ./evict { Reach, full_patience }
+import ./evict { Reach }
 import ./excess { Excess }
 
 const max_depth = 2
@@ -49,7 +49,8 @@ fn attempt(edit board: Board, job: Job, budget: Int) -> Bool {
   is_counted = job.detours <= max_counted_detours
   limit = if is_counted { min(board.moves.size + job.fewest + job.detours, budget) } else { budget }
   for depth in 0..=min(job.detours, max_depth) {
-    if evict.clear(edit board, job.host, Reach { limit, depth }) { return true }
+    reach = Reach.of(board, limit, depth) else break
+    if evict.clear(edit board, job.host, reach) { return true }
   }
 
   false
@@ -65,23 +66,26 @@ pub fn ease_hosts(edit board: Board, budget: Int) {
   overloaded.sort_by(((severity, _)) => -severity)
   for depth in 0..=1 {
     for (_, host) in overloaded {
+      reach = Reach.of(board, budget, depth) else return
       board.set_closed(host, true)
-      ease(edit board, host, Reach { limit: budget, depth })
+      ease(edit board, host, reach)
       board.set_closed(host, false)
     }
   }
 }
 
-// Every machine that would help is offered a direct move, even once patience has run out.
+// Every machine that would help is offered a direct move, even once the reach is spent.
 fn ease(edit board: Board, host: Int, reach: Reach) {
-  var stuck = Set<Int>(), patience = full_patience
+  var stuck = Set<Int>(), excess = Excess.of(board, host)
   while board.moves.size < reach.limit {
-    var excess = Excess.of(board, host)
-    excess.rule_out(stuck)
+    before = board.moves.size
     leaving = cover.choose(excess.needs, excess.offers)
     if leaving.is_empty() { return }
     for machine in leaving {
-      if not evict.send_away(edit board, machine, reach, edit patience) { stuck.add(machine) }
+      if not evict.send_away(edit board, machine, reach) { stuck.add(machine) }
     }
+
+    if board.moves.size > before { excess = Excess.of(board, host) }
+    excess.rule_out(stuck)
   }
 }

@@ -2,7 +2,6 @@
 
 import ./board { Board }
 import ./consolidate
-import ./evict { Reach }
 import ./fleet { Fleet, is_well_formed }
 import ./plan { Goal, Move }
 import ./relief
@@ -28,7 +27,7 @@ fn improve(edit board: Board, budget: Int, goal: Goal) -> Bool {
   if goal is :consolidate {
     for depth in 0..=1 {
       if board.moves.size > before { break }
-      consolidate.empty_hosts(edit board, Reach { limit: budget, depth })
+      consolidate.empty_hosts(edit board, budget, depth)
     }
   }
 

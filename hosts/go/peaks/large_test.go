@@ -154,3 +154,11 @@ func TestGoroutinesShareAFleetAndGetTheSamePlan(t *testing.T) {
 	}
 	callers.Wait()
 }
+
+// No plan can clear this fleet. Without a bound on its dead ends, the search takes minutes.
+func TestGivesUpOnAHopelessFleet(t *testing.T) {
+	fleet, placement := sample.New(sample.Shape{Machines: 100_000, Hosts: 5_000, Hours: 24, Fill: 1.1})
+	if plan := planAndAudit(t, fleet, placement, peaks.Options{Budget: noLimit}); len(plan.Moves) == 0 {
+		t.Error("nothing was tried")
+	}
+}
