@@ -135,6 +135,17 @@ pub fn Board.rivals_on(self, host: Int, machine: Int) -> List<Int> {
   rivals
 }
 
+// For each host, whether it holds this machine or one that it must stay apart from.
+fn Board.barred_hosts(self, machine: Int) -> List<Bool> {
+  var is_barred = List.filled(@hosts.size, false)
+  for group in @memberships[machine] {
+    for other in @fleet.apart[group] { is_barred[@placement[other]] = true }
+  }
+
+  is_barred[@placement[machine]] = true
+  is_barred
+}
+
 // How well a machine suits a host. Less is better, and the earlier fields count first.
 type Fit { wakes_host: Bool, rise: F64, room_left: F64 }
 
@@ -148,13 +159,14 @@ fn Fit.beats(self, other: Fit) -> Bool {
 pub fn Board.best_host(self, machine: Int) -> Int? {
   uses = @fleet.machines[machine]
   peaks = @peak_hours[machine]
+  is_barred = @barred_hosts(machine)
   var best: Int? = none, best_fit = Fit { wakes_host: true, rise: F64.infinity(), room_left: 0.0 }
   for host, state in @hosts {
     // Two lower bounds on the rise come first, so that few hosts have all of their hours read.
     var cpu = state.cpu.rise_at_own_peak(uses.cpu)
     var memory = state.memory.rise_at_own_peak(uses.memory)
     if @fit_that_beats(best_fit, state, cpu, memory) is none { continue }
-    if state.is_closed or host == @placement[machine] { continue }
+    if state.is_closed or is_barred[host] { continue }
 
     cpu = max(cpu, state.cpu.rise_at(uses.cpu, peaks.cpu))
     memory = max(memory, state.memory.rise_at(uses.memory, peaks.memory))
@@ -163,7 +175,7 @@ pub fn Board.best_host(self, machine: Int) -> Int? {
     cpu = state.cpu.rise(uses.cpu)
     memory = state.memory.rise(uses.memory)
     fit = @fit_that_beats(best_fit, state, cpu, memory) else continue
-    if @rivals_on(host, machine).is_empty() { (best, best_fit) = (host, fit) }
+    (best, best_fit) = (host, fit)
   }
 
   best

@@ -17,6 +17,9 @@ const patience = 200
 // fleet that's hopelessly full from taking many minutes.
 const stamina = 300_000
 
+// Choosing among this many machines is about as much work as a dead end, and counts as one.
+const offers_per_dead_end = 100
+
 // How far one attempt may go.
 pub type Reach {
   // The most moves that the board may have afterward.
@@ -32,7 +35,7 @@ pub fn Reach.of(board: Board, limit: Int, depth: Int) -> Reach? {
   Reach { limit, depth, max_dead_ends: board.dead_ends + patience }
 }
 
-fn Reach.is_spent(self, board: Board) -> Bool { board.dead_ends >= @max_dead_ends }
+pub fn Reach.is_spent(self, board: Board) -> Bool { board.dead_ends >= @max_dead_ends }
 
 // Ends all of a host's overloads, or else changes nothing and returns false.
 pub fn clear(edit board: Board, host: Int, reach: Reach) -> Bool {
@@ -58,6 +61,7 @@ fn shed(edit board: Board, take excess: Excess, reach: Reach) -> Bool {
 
     if stuck.is_empty() { return true }
     board.undo_to(start)
+    board.dead_ends += excess.offers.size / offers_per_dead_end
     if reach.is_spent(board) { break }
     excess.rule_out(stuck)
   }

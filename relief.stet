@@ -87,5 +87,14 @@ fn ease(edit board: Board, host: Int, reach: Reach) {
 
     if board.moves.size > before { excess = Excess.of(board, host) }
     excess.rule_out(stuck)
+
+    // Finding the rest out one choice at a time would be quadratic on a host with many machines.
+    if reach.is_spent(board) {
+      for offer in excess.offers {
+        if board.best_host(offer.machine) is none { stuck.add(offer.machine) }
+      }
+
+      excess.rule_out(stuck)
+    }
   }
 }
