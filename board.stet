@@ -1,5 +1,6 @@
 // The search's working copy of the fleet, on which moves are tried and taken back.
 
+import random
 import ./apart { Memberships, list_memberships }
 import ./fleet { Fleet, is_well_formed }
 import ./loads { sum_profiles }
@@ -13,6 +14,8 @@ pub data HostState {
   residents: List<Int> = [],
   // The search is clearing this host, so nothing may be sent to it.
   is_closed: Bool = false,
+  // From 0 to 1. A higher one puts the host later, as a destination and as a host to clear.
+  handicap: F64 = 0.0,
 }
 
 pub fn HostState.is_overloaded(self) -> Bool { @cpu.least < 0 or @memory.least < 0 }
@@ -34,6 +37,10 @@ pub type Board {
   memberships: Memberships,
   // Each machine's position among its host's residents.
   seats: List<Int>,
+  // What each machine's bulk is multiplied by.
+  distortions: List<F64>,
+  // The rise that a handicap of 1 is worth.
+  handicap_rise: F64 = 0.0,
 }
 
 // The fleet has to have a machine.
@@ -67,6 +74,7 @@ pub fn Board.new(fleet: Fleet, placement: [Int]) -> Board {
     memory_weight: weight_of(fleet.hosts.sum(host => Int(host.memory))),
     memberships: list_memberships(fleet),
     seats,
+    distortions: List.filled(placement.size, 1.0),
   }
 }
 
@@ -85,6 +93,17 @@ pub fn Board.weigh(self, cpu: Int, memory: Int) -> F64 {
 pub fn Board.bulk(self, machine: Int) -> F64 {
   uses = @fleet.machines[machine]
   @weigh(uses.cpu[@peak_hours[machine].cpu], uses.memory[@peak_hours[machine].memory])
+    * @distortions[machine]
+}
+
+// Takes back every move and changes the search's preferences, so that it goes another way.
+pub fn Board.start_over(edit self, edit rng: random.Rng) {
+  @undo_to(0)
+  for edit distortion in @distortions { distortion = (4.0 * rng.float() - 2.0).exp() }
+  for edit state in @hosts { state.handicap = rng.float() }
+
+  // This is an average host's capacity, of one resource.
+  @handicap_rise = 1.0 / F64(@hosts.size)
 }
 
 pub fn Board.set_closed(edit self, host: Int, is_closed: Bool) {
@@ -192,7 +211,7 @@ inline fn Board.fit_that_beats(
   if (cpu_rise > state.cpu.least) | (memory_rise > state.memory.least) { return none }
   fit = Fit {
     wakes_host: state.residents.is_empty(),
-    rise: @weigh(cpu_rise, memory_rise),
+    rise: @weigh(cpu_rise, memory_rise) + state.handicap * @handicap_rise,
     room_left: @weigh(state.cpu.least - cpu_rise, state.memory.least - memory_rise),
   }
 

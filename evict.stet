@@ -15,7 +15,7 @@ const patience = 200
 
 // After this many dead ends in all, machines only go where there's already room. That keeps a large
 // fleet that's hopelessly full from taking many minutes.
-const stamina = 300_000
+pub const stamina = 300_000
 
 // Choosing among this many machines is about as much work as a dead end, and counts as one.
 const offers_per_dead_end = 100

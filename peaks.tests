@@ -85,6 +85,6 @@ test "small fleets are mostly cleared if they can be, and by the fewest moves" {
 
   // The search is a heuristic. These are its measured scores, which mustn't get worse.
   expect solvable == 940
-  expect solved >= 819
-  expect shortest >= 778
+  expect solved >= 896
+  expect shortest >= 880
 }

@@ -11,6 +11,9 @@ const max_depth = 2
 // After those, any plan will do.
 const max_counted_detours = 2
 
+// How many moves a host's handicap can be worth.
+const max_delay = 4.0
+
 // An overloaded host that's waiting for its next attempt.
 type Job {
   host: Int,
@@ -19,10 +22,12 @@ type Job {
   // How many more the next attempt may use.
   detours: Int = 0,
   severity: F64,
+  // It waits as if it took this many more moves.
+  delay: F64,
 }
 
 fn is_sooner(a: Job, b: Job) -> Bool {
-  (a_moves, b_moves) = (a.fewest + a.detours, b.fewest + b.detours)
+  (a_moves, b_moves) = (F64(a.fewest + a.detours) + a.delay, F64(b.fewest + b.detours) + b.delay)
   if a_moves != b_moves { return a_moves < b_moves }
   if a.severity != b.severity { a.severity > b.severity } else { a.host < b.host }
 }
@@ -35,7 +40,10 @@ pub fn clear_hosts(edit board: Board, budget: Int) {
     excess = Excess.of(board, host)
     if not cover.can_cover(excess.needs, excess.offers) { continue }
     fewest = cover.choose(excess.needs, excess.offers).size
-    jobs.push(Job { host, fewest, severity: excess.total() }, is_sooner)
+    jobs.push(
+      Job { host, fewest, severity: excess.total(), delay: max_delay * state.handicap },
+      is_sooner,
+    )
   }
 
   while board.moves.size < budget and jobs.pop(is_sooner) is some(job) {

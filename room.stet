@@ -29,6 +29,9 @@ fn Room.find_peak(edit self) {
   @least = @by_hour[@tightest_hour]
 }
 
+// The overload, summed over all hours.
+pub fn Room.excess(self) -> Int { @by_hour.sum(left => max(-left, 0)) }
+
 // How much the host's peak would rise with this machine on it. That's 0 for a machine that lies
 // wholly in the host's valleys, and more than `least` for one that doesn't fit.
 pub simd fn Room.rise(self, profile: [u32]) -> Int {

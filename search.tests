@@ -74,7 +74,7 @@ test "two machines swap by way of a third host, whose room is then used again" {
   // Only host 2 can hold machine 0 while machine 1 takes its place, or hold machine 2 at all.
   movable = [using([6, 1]), using([0, 9]), using([8, 8])]
   machines = movable.list() + [pinned([7, 0]), pinned([4, 1]), pinned([3, 0])]
-  fleet = Fleet { machines, hosts: hosts_of([10, 10, 8, 10]) }
+  fleet = Fleet { machines, hosts: hosts_of([10, 10, 8, 10]), apart: [[0, 5], [1, 5]] }
   swap = [move(0, 0, 2), move(1, 1, 0), move(0, 2, 1)]
   expect propose(fleet, [0, 1, 3, 0, 1, 3], 9) == swap.list() + [move(2, 3, 2)]
 }
@@ -107,4 +107,14 @@ test "overloads get the budget before consolidation does" {
   machines = [using([1]), pinned([6]), using([6]), pinned([2])]
   fleet = Fleet { machines, hosts: hosts_of([1, 10, 10]) }
   expect propose(fleet, [0, 1, 1, 2], 1, :consolidate) == [move(2, 1, 2)]
+}
+
+test "a first choice that leaves another host stuck is reconsidered" {
+  // The less bulky machine 3 would clear host 1, but would leave it no room for machine 1.
+  machines = [pinned([7]), using([6]), using([8]), using([4])]
+  fleet = Fleet { machines, hosts: hosts_of([8, 10, 8]), apart: [[1, 2]] }
+  var board = Board.new(fleet, [0, 0, 1, 1])
+  search(edit board, 9, :relieve)
+  expect score(board, :relieve).overloaded_hosts == 1
+  expect propose(fleet, [0, 0, 1, 1], 9) == [move(2, 1, 2), move(1, 0, 1)]
 }
