@@ -14,6 +14,9 @@ import ./relief
 const retry_allowance = 1_000_000
 const max_retries = 32
 
+// With shorter profiles than this, the work goes by the number of machines alone.
+const min_charged_hours = 24
+
 pub fn propose(fleet: Fleet, placement: [Int], budget: Int, goal: Goal = :relieve) -> List<Move> {
   proved require is_well_formed(fleet, placement)
 
@@ -26,7 +29,7 @@ pub fn propose(fleet: Fleet, placement: [Int], budget: Int, goal: Goal = :reliev
 
   var best = board.moves, best_score = score(board, goal)
   var rng = random.new(0)  // The same request always gets the same plan.
-  size = (fleet.machines.size + fleet.hosts.size) * fleet.hours()
+  size = (fleet.machines.size + fleet.hosts.size) * max(fleet.hours(), min_charged_hours)
   for _ in 0..min(retry_allowance / size, max_retries) {
     if board.dead_ends >= stamina { break }
     board.start_over(edit rng)
