@@ -24,3 +24,13 @@
 - A load that equals the capacity isn't an overload.
 - A profile with no hours is refused, since a machine of unknown load would seem to fit anywhere.
 - A machine that's listed twice in one group isn't kept apart from itself.
+- Fewer overloaded hosts count first, then less overload in total, then (when consolidating) fewer
+  hosts in use, and then fewer moves. Processor and memory are compared as shares of the fleet's total.
+- So a small budget goes to the hosts that take the fewest moves to clear, and the worst of those
+  first. What's left lessens the overloads that can't be ended.
+- While budget remains, the search never stops if one more allowed move would lessen an overload.
+- A machine may be listed in more than one move, and each counts against the budget.
+- A machine goes to the host whose peaks it raises least, and to an empty host only as a last resort,
+  unless another choice gives a better plan.
+- Consolidation empties a host wholly or leaves it alone, and never starts using an empty one.
+- The same request always gets the same plan. The search's effort is bounded by counts, not by time.

@@ -1,3 +1,97 @@
 # peaks
 
-A library that places virtual machines on hosts by their hourly loads. SPEC.md describes it.
+A library, written in Stet and called from Go, that places virtual machines on hosts by their hourly
+loads. Given each machine's processor and memory use by hour, the hosts' capacities and the current
+placement, it ends overloads by fitting one machine's peaks into others' valleys, with as few moves
+as it can find. It rewrites the placement, lists the moves in a safe order, and reports the overloads
+that remain.
+
+## Build it and try it
+You need Stet, Go 1.23 or later, and a C compiler for cgo.
+
+    stet release peaks.stet --lib c -o hosts/go/peaks/lib
+    cd hosts/go
+    go run ./demo
+    go run ./demo -machines 2000 -hosts 100 -fill 0.6 -budget 1000 -consolidate
+    go test ./...
+
+To use it in your own module, once it's built:
+
+    go mod edit -require example.com/peaks@v0.0.0 -replace example.com/peaks=PATH/TO/hosts/go
+
+## Call it
+Import `example.com/peaks/peaks`.
+
+```go
+fleet := peaks.Fleet{
+	Machines: []peaks.Machine{ // Two hours: noon and midnight.
+		{CPU: []uint32{7, 1}, Memory: []uint32{4, 4}, Pinned: true},
+		{CPU: []uint32{7, 1}, Memory: []uint32{4, 4}},
+		{CPU: []uint32{1, 7}, Memory: []uint32{4, 4}},
+	},
+	Hosts: []peaks.Host{{CPU: 10, Memory: 16}, {CPU: 10, Memory: 16}},
+	Apart: [][]int{{0, 2}},
+}
+placement := []int{0, 0, 1} // Host 0 needs 14 at noon.
+
+plan, err := peaks.Rebalance(fleet, placement, peaks.Options{Budget: 5})
+if err != nil {
+	log.Fatal(err)
+}
+fmt.Printf("%+v %v\n", plan, placement)
+// Output: {Moves:[{Machine:1 From:0 To:1}] Overloads:[]} [0 1 1]
+```
+
+- Make the moves in order, each after the one before has finished. It's safe to stop partway. If one
+  fails, don't skip it, since later moves may need its room: plan again from where the machines are.
+- Amounts are `uint32` in units of your choice, such as millicores and MiB. Profiles may cover any
+  number of hours, as long as all cover the same.
+- `Budget: 0` only reports overloads. `Consolidate: true` spends what's left of the budget on
+  emptying hosts. To drain a host, give it no capacity.
+- A malformed request gives `ErrInvalid`. Running out of memory, or a bug, gives `ErrStopped`. Either
+  way the placement is left as it was.
+
+## What's proved, and what's tested
+These are proved of every plan that the Stet library returns:
+- No move leaves its destination overloaded in any hour. At no point in the list has a new overload
+  appeared, or an old one grown.
+- Pinned machines stay put, and machines marked to stay apart are never brought together.
+- There are no more moves than the budget, and they lead exactly to the rewritten placement.
+- Every remaining overload is listed once, with its exact load, and nothing else is.
+
+It's also proved that a request is refused just when it's malformed, and then nothing is changed.
+
+The rules about moves hold because they're **checked on every call**. The search isn't proved. Its
+moves are counted and replayed, by a check that's proved to accept exactly the lists that keep the
+rules, and a bad list would give `ErrStopped`. No test has produced one.
+
+These are only tested:
+- **That the search ends, finds a plan, and finds a short one.** It's a heuristic, so an overload in
+  the report may have been avoidable. Of 940 crowded fleets of eight machines that an exhaustive
+  search can clear, it clears 896, and 880 by the fewest moves possible.
+- **The Go package,** which converts the arguments and the result. Its tests carry out plans for up to
+  100,000 machines, and check each rule with their own sums.
+
+## Speed
+These are the demo's fleets, with an unlimited budget, on one core of a server. Fill is the share of
+all processors in use in the busiest hour. A call can't be canceled.
+
+| Machines | Hosts | Hours | Fill | Result | Time |
+|-:|-:|-:|-:|-|-:|
+| 2,000 | 100 | 24 | 95% | 54 hosts cleared by 89 moves | 0.03 s |
+| 100,000 | 5,000 | 24 | 90% | 2,200 hosts cleared by 3,336 moves | 0.3 s |
+| 100,000 | 5,000 | 168 | 85% | 1,794 hosts cleared by 2,618 moves | 0.8 s |
+| 100,000 | 5,000 | 24 | 60% | consolidated onto 3,220 hosts | 3 s |
+| 100,000 | 5,000 | 24 | 110% | 2,174 of 4,094 hosts cleared | 10 s |
+| 1,000,000 | 50,000 | 24 | 90% | 22,409 hosts cleared by 33,730 moves | 31 s |
+
+## Where things are
+| Files | Job |
+|-|-|
+| peaks.stet | The one export, and its claims |
+| fleet.stet, plan.stet, harm.stet | The request, the answer, and the rules that the claims use |
+| loads.stet, apart.stet, replay.stet | The proved sums, report and check |
+| search.stet, relief.stet, consolidate.stet | Which hosts the search works on, and in what order |
+| evict.stet, excess.stet, cover.stet, shortcuts.stet | Which machines move, and how room is made |
+| board.stet, room.stet | The search's working state, and where a machine fits best |
+| hosts/go | The Go package, its tests and the demo |
