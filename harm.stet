@@ -1,7 +1,6 @@
 // What must never happen to a customer, said of two placements and not of the moves between them.
 
 import ./fleet { Fleet, Resource }
-import ./loads { load_after_move }
 import ./plan {
   Move, after_move, after_moves, capacity_of, is_allowed, is_workable, load_of, use_of,
 }
@@ -69,7 +68,5 @@ proof fn allowed_move_does_no_harm(fleet: Fleet, start: [Int], now: [Int], move:
           <= max(capacity_of(fleet, host, resource), load_of(fleet, now, host, hour, resource))
       }
     }
-  } by {
-    load_after_move(fleet, now, move, host, hour, resource)
   }
 }

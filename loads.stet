@@ -70,10 +70,6 @@ pub fn has_room(
 
   capacity = fleet.hosts[move.to].capacity(resource)
   for hour, amount in fleet.machines[move.machine].profile(resource) {
-    invariant every earlier in 0..hour {
-      not is_overloaded(fleet, after_move(placement, move), move.to, earlier, resource)
-    }
-
     proof load_after_move(fleet, placement, move, move.to, hour, resource)
     if loads[move.to][hour] + amount > capacity { return false }
   }
@@ -99,7 +95,7 @@ pub fn shift(edit loads: Loads, fleet: Fleet, placement: [Int], move: Move, reso
   }
 }
 
-pub proof fn load_after_move(
+proof fn load_after_move(
   fleet: Fleet,
   placement: [Int],
   move: Move,
@@ -134,8 +130,6 @@ pub fn find_overloads(fleet: Fleet, placement: [Int]) -> List<Overload> {
   memory = sum_profiles(fleet, placement, :memory)
   var overloads = List<Overload>()
   for host, has in fleet.hosts {
-    invariant is_exact_up_to(fleet, placement, overloads, host, 0)
-
     for hour in 0..fleet.hours() {
       invariant is_exact_up_to(fleet, placement, overloads, host, hour)
 

@@ -19,9 +19,6 @@ pub fn replay(fleet: Fleet, start: [Int], moves: [Move]) -> List<Int>? {
   var cpu = sum_profiles(fleet, start, :cpu), memory = sum_profiles(fleet, start, :memory)
   for at, move in moves {
     invariant placement == after_moves(start, moves[..at]) and is_well_formed(fleet, placement)
-    invariant is_workable(fleet, start, moves[..at])
-    invariant are_exact(cpu, fleet, placement, :cpu)
-      and are_exact(memory, fleet, placement, :memory)
 
     is_safe = 0 <= move.machine < placement.size
       and not fleet.machines[move.machine].is_pinned
@@ -31,6 +28,8 @@ pub fn replay(fleet: Fleet, start: [Int], moves: [Move]) -> List<Int>? {
       and not meets_rival(memberships, fleet, placement, move.machine, move.to)
       and has_room(cpu, fleet, placement, move, :cpu)
       and has_room(memory, fleet, placement, move, :memory)
+
+    // The test above is exactly the rule, so a good list is never refused.
     prove is_safe == is_allowed(fleet, placement, move)
     if not is_safe { return none }
 
