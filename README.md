@@ -47,7 +47,7 @@ fmt.Printf("%+v %v\n", plan, placement)
 - Amounts are `uint32` in units of your choice, such as millicores and MiB. Profiles may cover any
   number of hours, as long as all cover the same.
 - `Budget: 0` only reports overloads. `Consolidate: true` spends what's left of the budget on
-  emptying hosts. To drain a host, give it no capacity.
+  emptying hosts. A host with no capacity is drained of every machine that has load and can leave.
 - A malformed request gives `ErrInvalid`. Running out of memory, or a bug, gives `ErrStopped`. Either
   way the placement is left as it was.
 

@@ -47,12 +47,13 @@ pub fn Fleet.hours(self) -> Size {
   if @machines.is_empty() { 0 } else { @machines[0].cpu.size }
 }
 
-// All profiles cover the same hours, and every machine and host that's named exists.
+// All profiles cover the same hours, at least one, and every machine and host that's named exists.
 pub spec fn is_well_formed(fleet: Fleet, placement: [Int]) -> Bool {
-  (fleet.machines.size == 0 or fleet.hours() > 0)
-    and (every machine in fleet.machines {
-      machine.cpu.size == fleet.hours() and machine.memory.size == fleet.hours()
-    })
+  (every machine in fleet.machines {
+    machine.cpu.size > 0
+      and machine.cpu.size == fleet.machines[0].cpu.size
+      and machine.memory.size == machine.cpu.size
+  })
     and placement.size == fleet.machines.size
     and (every host in placement { 0 <= host < fleet.hosts.size })
     and every group in fleet.apart {
@@ -62,6 +63,9 @@ pub spec fn is_well_formed(fleet: Fleet, placement: [Int]) -> Bool {
 
 pub fn Fleet.validate(self, placement: [Int]) fails Problem {
   claim succeeds == is_well_formed(self, placement)
+  claim if succeeds {
+    every machine in @machines { machine.cpu.size == @hours() }
+  }
 
   hours = @hours()
   if hours == 0 and not @machines.is_empty() { fail :no_hours }
