@@ -72,6 +72,9 @@ func TestRefusals(t *testing.T) {
 		"machine 2 is on a host": func(r *request) { r.placement[2] = -1 },
 		"group 1 names":          func(r *request) { r.fleet.Apart = [][]int{{0}, {3}} },
 		"budget is negative":     func(r *request) { r.options.Budget = -1 },
+		// Cut to 32 bits, these would name a host and a machine that exist.
+		"machine 1 is on a host": func(r *request) { r.placement[1] = 1 << 32 },
+		"group 0 names":          func(r *request) { r.fleet.Apart = [][]int{{1 << 32}} },
 	} {
 		r := request{options: peaks.Options{Budget: 5}}
 		r.fleet, r.placement = dayAndNight()
