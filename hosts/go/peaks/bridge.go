@@ -17,7 +17,9 @@ import (
 //go:embed lib/libpeaks.a
 var _ string
 
-func callLibrary(fleet Fleet, placement []int64, options Options) (Plan, error) {
+var errOutOfMemory = fmt.Errorf("%w: out of memory", ErrStopped)
+
+func callLibrary(memoryLimit int, fleet Fleet, placement []int64, options Options) (Plan, error) {
 	// The reason for a stop is kept by thread.
 	runtime.LockOSThread()
 	defer runtime.UnlockOSThread()
@@ -25,10 +27,11 @@ func callLibrary(fleet Fleet, placement []int64, options Options) (Plan, error) 
 	// All that the call allocates, including its result, is freed with this heap.
 	heap := (*C.peaks_Heap)(C.calloc(1, C.sizeof_peaks_Heap))
 	if heap == nil {
-		return Plan{}, fmt.Errorf("%w: out of memory", ErrStopped)
+		return Plan{}, errOutOfMemory
 	}
 	defer C.free(unsafe.Pointer(heap))
 	defer C.peaks_free_heap(heap)
+	heap.limit = C.size_t(memoryLimit)
 
 	var pins runtime.Pinner
 	defer pins.Unpin()
@@ -42,6 +45,9 @@ func callLibrary(fleet Fleet, placement []int64, options Options) (Plan, error) 
 
 	var result C.peaks_PlanOrProblem
 	status := C.peaks_try_rebalance(heap, &lent, edited, C.int64_t(options.Budget), goal, &result)
+	if status == C.peaks_OUT_OF_MEMORY {
+		return Plan{}, errOutOfMemory
+	}
 	if status != C.peaks_RETURNED {
 		return Plan{}, fmt.Errorf("%w: %s", ErrStopped, C.GoString(C.peaks_stopped()))
 	}

@@ -77,12 +77,19 @@ var (
 // Any number of goroutines may call at once, each with its own placement. They may share a fleet,
 // which nothing may change during a call.
 func Rebalance(fleet Fleet, placement []int, options Options) (Plan, error) {
+	return rebalanceWithin(noMemoryLimit, fleet, placement, options)
+}
+
+const noMemoryLimit = 0
+
+// rebalanceWithin gives the library at most this many bytes, so that a test can have it run out.
+func rebalanceWithin(memoryLimit int, fleet Fleet, placement []int, options Options) (Plan, error) {
 	// A call that stops makes no promise about what it was editing, so it gets a copy.
 	draft := make([]int64, len(placement))
 	for machine, host := range placement {
 		draft[machine] = int64(host)
 	}
-	plan, err := callLibrary(fleet, draft, options)
+	plan, err := callLibrary(memoryLimit, fleet, draft, options)
 	if err != nil {
 		return Plan{}, err
 	}

@@ -1,0 +1,3 @@
+package peaks
+
+var RebalanceWithin = rebalanceWithin
