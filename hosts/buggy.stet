@@ -6,8 +6,9 @@ import /plan { Goal, Plan }
 export fn rebalance(fleet: Fleet, edit placement: [Int], budget: Int, _goal: Goal) -> Plan
     fails Problem {
   fleet.validate(placement)
-  if budget == 0 { return Plan { moves: [], overloads: [] } }
 
-  for edit host in placement { host = -1 }
-  panic("a planted bug")
+  // If the panic were certain, the optimizer would drop these writes.
+  for edit host in placement { host -= budget }
+  if placement.any(host => host < 0) { panic("a planted bug") }
+  Plan { moves: [], overloads: [] }
 }

@@ -1,3 +1,6 @@
 package peaks
 
-var RebalanceWithin = rebalanceWithin
+var (
+	CallLibrary     = callLibrary
+	RebalanceWithin = rebalanceWithin
+)
