@@ -1,4 +1,4 @@
-// A slow and plain version of the rules, written from SPEC.md, and small fleets to try them on.
+// A slow and plain version of the rules, written from SPEC.md, and fleets to try them on.
 
 import random
 import ./fleet { Fleet, Host, Machine, Resource }
@@ -6,22 +6,27 @@ import ./plan { Move, Overload }
 
 pub fn overloads_of(fleet: Fleet, placement: [Int]) -> List<Overload> {
   var overloads = List<Overload>()
-  for host, has in fleet.hosts {
-    for hour in 0..fleet.machines[0].cpu.size {
-      var cpu = 0, memory = 0
-      for at, machine in fleet.machines {
-        if placement[at] != host { continue }
-        cpu += machine.cpu[hour]
-        memory += machine.memory[hour]
-      }
+  for host in 0..fleet.hosts.size { overloads.append(overloads_on(fleet, placement, host)) }
+  overloads
+}
 
-      for (resource, load, capacity) in [
-        (Resource.cpu, cpu, has.cpu),
-        (Resource.memory, memory, has.memory),
-      ] {
-        if load > capacity {
-          overloads.push(Overload { host, hour, resource, load, capacity })
-        }
+pub fn overloads_on(fleet: Fleet, placement: [Int], host: Int) -> List<Overload> {
+  has = fleet.hosts[host]
+  var overloads = List<Overload>()
+  for hour in 0..fleet.machines[0].cpu.size {
+    var cpu = 0, memory = 0
+    for at, machine in fleet.machines {
+      if placement[at] != host { continue }
+      cpu += machine.cpu[hour]
+      memory += machine.memory[hour]
+    }
+
+    for (resource, load, capacity) in [
+      (Resource.cpu, cpu, has.cpu),
+      (Resource.memory, memory, has.memory),
+    ] {
+      if load > capacity {
+        overloads.push(Overload { host, hour, resource, load, capacity })
       }
     }
   }
@@ -39,7 +44,7 @@ pub fn moved(fleet: Fleet, placement: [Int], move: Move) -> List<Int>? {
 
   var next = copy placement
   next[move.machine] = move.to
-  if overloads_of(fleet, next).any(each => each.host == move.to) { return none }
+  if not overloads_on(fleet, next, move.to).is_empty() { return none }
   next
 }
 
@@ -53,6 +58,22 @@ pub fn neighbors(fleet: Fleet, placement: [Int]) -> List<List<Int>> {
   }
 
   found
+}
+
+// An allowed move that would lessen an overload, if there is one.
+pub fn helpful_move(fleet: Fleet, placement: [Int]) -> Move? {
+  by_host = List.filled_by(fleet.hosts.size, host => overloads_on(fleet, placement, host))
+  for machine, from in placement {
+    var without = copy placement
+    without[machine] = -1
+    if overloads_on(fleet, without, from) == by_host[from] { continue }
+    for to, overloads in by_host {
+      move = Move { machine, from, to }
+      if overloads.is_empty() and moved(fleet, placement, move) is not none { return move }
+    }
+  }
+
+  none
 }
 
 // A crowded fleet and a placement of it. Small numbers make ties and exact fits common.
@@ -104,4 +125,53 @@ pub fn fewest_moves(fleet: Fleet, start: [Int]) -> Int? {
   }
 
   none
+}
+
+// A fleet of up to 70 hosts, 400 machines and 50 hours, with `fill` percent of its capacity in use
+// on average. It may have idle machines, hosts that are empty or have no capacity, groups that
+// overlap, and amounts near the largest.
+pub fn varied_fleet(seed: u64, fill: Int) -> (Fleet, List<Int>) {
+  var rng = random.new(seed), fleet = Fleet { machines: [], hosts: [] }
+  host_count = 2 + rng.below(one_of(edit rng, [5, 20, 69]))
+  machine_count = min(host_count + rng.below(7 * host_count), 400)
+  hours = 1 + rng.below(one_of(edit rng, [4, 24, 50]))
+  unit = one_of(edit rng, [1, 1, 50, 20_000_000])
+  pinned_percent = one_of(edit rng, [0, 5, 30])
+  for _ in 0..machine_count {
+    size = unit * rng.below(8)
+    fleet.machines.push(Machine {
+      cpu: peaked_profile(edit rng, hours, size),
+      memory: peaked_profile(edit rng, hours, size),
+      is_pinned: rng.below(100) < pinned_percent,
+    })
+  }
+
+  cpu = fleet.machines.sum(machine => machine.cpu.sum(amount => Int(amount))) / hours
+  memory = fleet.machines.sum(machine => machine.memory.sum(amount => Int(amount))) / hours
+  for _ in 0..host_count {
+    percent = if rng.below(20) == 0 { 0 } else { 70 + rng.below(61) }
+    fleet.hosts.push(Host {
+      cpu: u32.of(cpu * percent / (fill * host_count)) else u32.max_value(),
+      memory: u32.of(memory * percent / (fill * host_count)) else u32.max_value(),
+    })
+  }
+
+  for _ in 0..rng.below(1 + machine_count / 3) {
+    size = rng.below(7)
+    fleet.apart.push(List.filled_by(size, _ => rng.below(machine_count)))
+  }
+
+  used = host_count - rng.below(1 + host_count / 3)
+  (fleet, List.filled_by(machine_count, _ => rng.below(used)))
+}
+
+fn one_of(edit rng: random.Rng, choices: [Int]) -> Int { choices[rng.below(choices.size)] }
+
+// For a third of the hours, the use is up to four times as high.
+fn peaked_profile(edit rng: random.Rng, hours: Int, size: Int) -> List<u32> {
+  shift = rng.below(hours)
+  List.filled_by(hours, hour => {
+    is_peak = 3 * ((hour + shift) % hours) < hours
+    u32(rng.below(1 + size * if is_peak { 4 } else { 1 }))
+  })
 }

@@ -35,10 +35,7 @@ fn expect_sound_plan(fleet: Fleet, start: [Int], budget: Int, goal: Goal) {
   expect plan.overloads == model.overloads_of(fleet, placement)
 
   // The search doesn't stop while one more move would help.
-  if plan.moves.size == budget { return }
-  for next in model.neighbors(fleet, placement) {
-    expect model.overloads_of(fleet, next) == plan.overloads
-  }
+  if plan.moves.size < budget { expect model.helpful_move(fleet, placement) is none }
 }
 
 test "plans for crowded fleets keep every rule" {
@@ -47,6 +44,25 @@ test "plans for crowded fleets keep every rule" {
     (fleet, start) = model.random_fleet(u64(seed), 1 + seed % 14, 1 + seed % 5)
     expect_sound_plan(fleet, start, if seed % 3 == 0 { seed % 4 } else { Int.max_value() }, goal)
   }
+}
+
+test "plans for larger and more varied fleets keep every rule" {
+  set_time_limit(120s)
+  (seed, goal) = (each(0..60), each(Goal.all))
+  (fleet, start) = model.varied_fleet(u64(seed), [40, 60, 75, 90, 120][seed % 5])
+  expect_sound_plan(fleet, start, if seed % 3 == 0 { seed } else { Int.max_value() }, goal)
+}
+
+// `stet test --for` goes on drawing new fleets for this one.
+test "the plan for any varied fleet keeps every rule" (
+  seed: u64,
+  fill: u8,
+  budget: u16,
+  goal: Goal,
+) {
+  set_time_limit(120s)
+  (fleet, start) = model.varied_fleet(seed, 30 + fill % 70)
+  expect_sound_plan(fleet, start, budget, goal)
 }
 
 type Third = Int where 0 <= it < 3
