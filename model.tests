@@ -34,6 +34,10 @@ pub fn overloads_on(fleet: Fleet, placement: [Int], host: Int) -> List<Overload>
   overloads
 }
 
+pub fn overloaded_hosts(fleet: Fleet, placement: [Int]) -> Int {
+  Set.of(overloads_of(fleet, placement).map(each => each.host)).size
+}
+
 // The placement after a move, or none if the move breaks a rule.
 pub fn moved(fleet: Fleet, placement: [Int], move: Move) -> List<Int>? {
   if fleet.machines[move.machine].is_pinned { return none }
@@ -46,6 +50,16 @@ pub fn moved(fleet: Fleet, placement: [Int], move: Move) -> List<Int>? {
   next[move.machine] = move.to
   if not overloads_on(fleet, next, move.to).is_empty() { return none }
   next
+}
+
+// The placement after a list of moves, none of which may break a rule.
+pub fn carried_out(fleet: Fleet, start: [Int], moves: [Move]) -> List<Int> {
+  var placement = copy start
+  for move in moves {
+    placement = moved(fleet, placement, move) else panic("a bad move: {move}")
+  }
+
+  placement
 }
 
 // Every placement that's one allowed move away.
@@ -174,4 +188,20 @@ fn peaked_profile(edit rng: random.Rng, hours: Int, size: Int) -> List<u32> {
     is_peak = 3 * ((hour + shift) % hours) < hours
     u32(rng.below(1 + size * if is_peak { 4 } else { 1 }))
   })
+}
+
+// A varied fleet whose overloaded hosts have been enlarged, until their peaks just fit.
+pub fn calm_fleet(seed: u64, fill: Int) -> (Fleet, List<Int>) {
+  (crowded, placement) = varied_fleet(seed, fill)
+  var fleet = crowded
+  for each in overloads_of(crowded, placement) {
+    edit has = fleet.hosts[each.host]
+    load = u32.of(each.load) else return calm_fleet(seed +% 1_000_003, fill)
+    match each.resource {
+      :cpu => has.cpu = max(has.cpu, load)
+      :memory => has.memory = max(has.memory, load)
+    }
+  }
+
+  (fleet, placement)
 }

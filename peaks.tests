@@ -25,13 +25,9 @@ test "a refused call leaves the placement alone" {
 
 // Plans, and then checks the plan against the model.
 fn expect_sound_plan(fleet: Fleet, start: [Int], budget: Int, goal: Goal) {
-  var placement = copy start, expected = copy start
+  var placement = copy start
   plan = rebalance(fleet, edit placement, budget, goal)
-  for each in plan.moves {
-    expected = model.moved(fleet, expected, each) else panic("a bad move")
-  }
-
-  expect plan.moves.size <= budget and placement == expected
+  expect plan.moves.size <= budget and placement == model.carried_out(fleet, start, plan.moves)
   expect plan.overloads == model.overloads_of(fleet, placement)
 
   // The search doesn't stop while one more move would help.

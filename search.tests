@@ -1,4 +1,5 @@
 import ./fleet { Machine }
+import ./model
 import ./samples { hosts_of, move, pinned, using }
 
 test "a fleet with no overload is left alone" {
@@ -117,4 +118,90 @@ test "a first choice that leaves another host stuck is reconsidered" {
   search(edit board, 9, :relieve)
   expect score(board, :relieve).overloaded_hosts == 1
   expect propose(fleet, [0, 0, 1, 1], 9) == [move(2, 1, 2), move(1, 0, 1)]
+}
+
+test "any fleet with no overload is left alone, even where its peaks only just fit" {
+  for seed in 0..100 {
+    (fleet, start) = model.calm_fleet(u64(seed), 20 + seed)
+    expect propose(fleet, start, Int.max_value()).is_empty()
+  }
+}
+
+// Consolidates a fleet that has no overload, and returns how many hosts that emptied.
+fn expect_sound_consolidation(fleet: Fleet, start: [Int], budget: Int) -> Int {
+  moves = propose(fleet, start, budget, :consolidate)
+  end = model.carried_out(fleet, start, moves)
+  for step in moves {
+    expect start.has(step.to)
+
+    // A host that stays in use only gives up a machine to make room for another.
+    expect not end.has(step.from) or moves.any(other => other.to == step.from)
+  }
+
+  emptied = Set.of(start).size - Set.of(end).size
+  expect moves.size <= budget and moves.is_empty() == (emptied == 0)
+
+  // A host's last machine isn't left there if another host that's in use could take it.
+  for machine, from in end {
+    if moves.size == budget or end.count(host => host == from) > 1 { continue }
+    expect Set.of(end).all(to => model.moved(fleet, end, Move { machine, from, to }) is none)
+  }
+
+  emptied
+}
+
+test "consolidation empties whole hosts, and never starts using an empty one" {
+  set_time_limit(120s)
+  var emptied = 0
+  for seed in 0..80 {
+    (fleet, start) = model.calm_fleet(u64(seed), 20 + seed % 40)
+    emptied += expect_sound_consolidation(fleet, start, if seed % 2 == 0 { 999 } else { seed % 13 })
+  }
+
+  // This is the measured score, which mustn't get worse.
+  expect emptied >= 251
+}
+
+test "the consolidation of any calm fleet is sound" (seed: u64, fill: u8, budget: u8) {
+  set_time_limit(120s)
+  (fleet, start) = model.calm_fleet(seed, 10 + fill % 50)
+  _ = expect_sound_consolidation(fleet, start, budget)
+}
+
+test "a budget of one move clears a host, if any one move would" {
+  goal = each(Goal.all)
+  var cleared = 0
+  for seed in 0..600 {
+    (fleet, start) = model.random_fleet(u64(seed), 6 + seed % 20, 3 + seed % 7)
+    before = model.overloaded_hosts(fleet, start)
+    if model.neighbors(fleet, start).any(next => model.overloaded_hosts(fleet, next) < before) {
+      end = model.carried_out(fleet, start, propose(fleet, start, 1, goal))
+      expect model.overloaded_hosts(fleet, end) == before - 1
+      cleared += 1
+    }
+  }
+
+  expect cleared > 300
+}
+
+test "plans are ranked by overloaded hosts, total overload, hosts in use, and then moves" {
+  ranked = [
+    Score { overloaded_hosts: 1, excess: 0.5, hosts_in_use: 5, moves: 5 },
+    Score { overloaded_hosts: 1, excess: 0.5, hosts_in_use: 5, moves: 6 },
+    Score { overloaded_hosts: 1, excess: 0.5, hosts_in_use: 6, moves: 4 },
+    Score { overloaded_hosts: 1, excess: 0.6, hosts_in_use: 4, moves: 3 },
+    Score { overloaded_hosts: 2, excess: 0.4, hosts_in_use: 3, moves: 2 },
+  ]
+
+  (a, b) = (each(0..5), each(0..5))
+  expect ranked[a].beats(ranked[b]) == (a < b)
+}
+
+test "a score counts each resource as a share of the fleet's total" {
+  machines = [Machine { cpu: [5, 7], memory: [0, 0] }, Machine { cpu: [0, 0], memory: [150, 0] }]
+  fleet = Fleet { machines, hosts: hosts_of([4, 4, 4, 4]) }
+  board = Board.new(fleet, [0, 1])
+  expected = Score { overloaded_hosts: 2, excess: 0.25 + 0.125, hosts_in_use: 2, moves: 0 }
+  expect score(board, :consolidate) == expected
+  expect score(board, :relieve) == Score { ..expected, hosts_in_use: 0 }
 }
