@@ -21,11 +21,11 @@ pub fn propose(fleet: Fleet, placement: [Int], budget: Int, goal: Goal = :reliev
   proved require is_well_formed(fleet, placement)
 
   if fleet.machines.is_empty() or budget == 0 { return [] }
-  var board = Board.new(fleet, placement)
-  search(edit board, budget, goal)
+  var board = Board.new(fleet, placement), later_dead_ends = 0
+  search(edit board, budget, goal, edit later_dead_ends)
 
   // Without a dead end, each host got its first choice of machines to send away.
-  if board.dead_ends == 0 { return board.moves }
+  if board.dead_ends + later_dead_ends == 0 { return board.moves }
 
   var best = board.moves, best_score = score(board, goal)
   var rng = random.new(0)  // The same request always gets the same plan.
@@ -33,7 +33,7 @@ pub fn propose(fleet: Fleet, placement: [Int], budget: Int, goal: Goal = :reliev
   for _ in 0..min(retry_allowance / size, max_retries) {
     if board.dead_ends >= stamina { break }
     board.start_over(edit rng)
-    search(edit board, budget, goal)
+    search(edit board, budget, goal, edit later_dead_ends)
     next_score = score(board, goal)
     if next_score.beats(best_score) { (best, best_score) = (board.moves, next_score) }
   }
@@ -41,25 +41,41 @@ pub fn propose(fleet: Fleet, placement: [Int], budget: Int, goal: Goal = :reliev
   best
 }
 
-// Each gain may open the way to another. This ends, since a gain lowers the total overload, or else
-// empties a host without raising it.
-fn search(edit board: Board, budget: Int, goal: Goal) {
-  while board.moves.size < budget and improve(edit board, budget, goal) { board.take_shortcuts() }
+// Relieves the overloads, and then empties hosts if that's the goal. The dead ends of that second
+// part are kept out of the board's count, or they would cost the overloads some of their retries.
+fn search(edit board: Board, budget: Int, goal: Goal, edit later_dead_ends: Int) {
+  relieve(edit board, budget)
+  if goal is :relieve { return }
+
+  dead_ends = board.dead_ends
+  board.dead_ends += later_dead_ends
+  gather(edit board, budget)
+  later_dead_ends = board.dead_ends - dead_ends
+  board.dead_ends = dead_ends
 }
 
-// Runs the most valuable pass that gains anything, and returns false if none does.
-fn improve(edit board: Board, budget: Int, goal: Goal) -> Bool {
-  before = board.moves.size
-  relief.clear_hosts(edit board, budget)
-  if board.moves.size == before { relief.ease_hosts(edit board, budget) }
-  if goal is :consolidate {
-    for depth in 0..=1 {
-      if board.moves.size > before { break }
-      consolidate.empty_hosts(edit board, budget, depth)
-    }
+// Each gain may open the way to another. This ends, since a gain lowers the total overload.
+fn relieve(edit board: Board, budget: Int) {
+  while board.moves.size < budget {
+    before = board.moves.size
+    relief.clear_hosts(edit board, budget)
+    if board.moves.size == before { relief.ease_hosts(edit board, budget) }
+    if board.moves.size == before { return }
+    board.take_shortcuts()
   }
+}
 
-  board.moves.size > before
+// Empties hosts, each of which may give an overload the room that it lacked. This ends, since
+// emptying a host doesn't raise the total overload.
+fn gather(edit board: Board, budget: Int) {
+  while board.moves.size < budget {
+    before = board.moves.size
+    consolidate.empty_hosts(edit board, budget, depth: 0)
+    if board.moves.size == before { consolidate.empty_hosts(edit board, budget, depth: 1) }
+    if board.moves.size == before { return }
+    board.take_shortcuts()
+    relieve(edit board, budget)
+  }
 }
 
 // Less is better, and the earlier fields count first.

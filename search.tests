@@ -115,7 +115,7 @@ test "a first choice that leaves another host stuck is reconsidered" {
   machines = [pinned([7]), using([6]), using([8]), using([4])]
   fleet = Fleet { machines, hosts: hosts_of([8, 10, 8]), apart: [[1, 2]] }
   var board = Board.new(fleet, [0, 0, 1, 1])
-  search(edit board, 9, :relieve)
+  relieve(edit board, 9)
   expect score(board, :relieve).overloaded_hosts == 1
   expect propose(fleet, [0, 0, 1, 1], 9) == [move(2, 1, 2), move(1, 0, 1)]
 }
@@ -204,4 +204,22 @@ test "a score counts each resource as a share of the fleet's total" {
   expected = Score { overloaded_hosts: 2, excess: 0.25 + 0.125, hosts_in_use: 2, moves: 0 }
   expect score(board, :consolidate) == expected
   expect score(board, :relieve) == Score { ..expected, hosts_in_use: 0 }
+}
+
+// How many hosts are still overloaded after a plan with this goal.
+fn overloaded_after(fleet: Fleet, start: [Int], goal: Goal) -> Int {
+  model.overloaded_hosts(fleet, model.carried_out(fleet, start, propose(fleet, start, 9_999, goal)))
+}
+
+test "asking for consolidation never leaves more hosts overloaded" {
+  for seed in 0..300 {
+    (fleet, start) = model.random_fleet(u64(seed), 4 + seed % 9, 3 + seed % 5)
+    expect overloaded_after(fleet, start, :consolidate) <= overloaded_after(fleet, start, :relieve)
+  }
+}
+
+test "consolidation's dead ends don't cost the retry that clears one more host" {
+  set_time_limit(120s)
+  (fleet, start) = model.varied_fleet(479, 49)
+  expect overloaded_after(fleet, start, each(Goal.all)) == 5
 }
