@@ -25,6 +25,8 @@ pub data PeakHours { cpu: Size, memory: Size }
 
 pub type Board {
   pub readonly fleet: read Fleet,
+  // The placement before any move.
+  pub readonly start: [Int],
   pub readonly placement: List<Int>,
   pub readonly hosts: List<HostState>,
   pub readonly moves: List<Move> = [],
@@ -64,6 +66,7 @@ pub fn Board.new(fleet: Fleet, placement: [Int]) -> Board {
 
   Board {
     fleet,
+    start: placement,
     placement: copy placement,
     hosts,
     peak_hours: fleet.machines.map(each => PeakHours {
@@ -122,7 +125,7 @@ pub fn Board.undo_to(edit self, kept: Int) {
 }
 
 // Reaches the same placement by fewer moves, if it can.
-pub fn Board.take_shortcuts(edit self) { @moves = shortcuts.shorten(@moves, @hosts.size) }
+pub fn Board.take_shortcuts(edit self) { @moves = shortcuts.shorten(@fleet, @start, @moves) }
 
 fn Board.relocate(edit self, machine: Int, to: Int) {
   uses = @fleet.machines[machine]

@@ -134,3 +134,16 @@ pub spec fn is_allowed(fleet: Fleet, placement: [Int], move: Move) -> Bool {
 pub spec fn is_workable(fleet: Fleet, start: [Int], moves: [Move]) -> Bool {
   every i, move in moves { is_allowed(fleet, after_moves(start, moves[..i]), move) }
 }
+
+pub spec fn goes_to(moves: [Move], host: Int) -> Bool {
+  any move in moves { move.to == host }
+}
+
+pub proof fn one_more_move(fleet: Fleet, start: [Int], moves: [Move], move: Move) {
+  claim after_moves(start, moves + [move]) == after_move(after_moves(start, moves), move)
+  claim is_workable(fleet, start, moves + [move])
+    == (is_workable(fleet, start, moves) and is_allowed(fleet, after_moves(start, moves), move))
+
+  prove every i in 0..moves.size + 1 { (moves + [move])[..i] == moves[..i] }
+  prove (moves + [move])[moves.size] == move
+}

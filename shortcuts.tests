@@ -1,19 +1,27 @@
 import random
 import ./model
-import ./samples { move }
+import ./samples { hosts_of, move, using }
+
+// Shortens the moves of two machines among four hosts, each of which can only hold one.
+fn shortened(start: [Int], moves: [Move]) -> List<Move> {
+  fleet = Fleet { machines: [using([1]), using([1])], hosts: hosts_of([1, 1, 1, 1]) }
+  shorten(fleet, start, moves)
+}
 
 test "a machine goes straight to a host that had room all along" {
-  expect shorten([move(0, 0, 1), move(1, 3, 0), move(0, 1, 2)], 4) == [move(0, 0, 2), move(1, 3, 0)]
+  expect shortened([0, 3], [move(0, 0, 1), move(1, 3, 0), move(0, 1, 2)])
+    == [move(0, 0, 2), move(1, 3, 0)]
 }
 
 test "a machine waits where it is until its destination has room" {
-  expect shorten([move(0, 0, 1), move(1, 2, 3), move(0, 1, 2)], 4) == [move(1, 2, 3), move(0, 0, 2)]
+  expect shortened([0, 2], [move(0, 0, 1), move(1, 2, 3), move(0, 1, 2)])
+    == [move(1, 2, 3), move(0, 0, 2)]
 }
 
 test "a needless round trip is dropped, but a swap keeps its stop" {
-  expect shorten([move(0, 0, 1), move(0, 1, 0)], 2).is_empty()
+  expect shortened([0, 3], [move(0, 0, 1), move(0, 1, 0)]).is_empty()
   swap = [move(0, 0, 2), move(1, 1, 0), move(0, 2, 1)]
-  expect shorten(swap, 3) == swap
+  expect shortened([0, 1], swap) == swap
 }
 
 test "a random walk is still workable once it's shortened, and ends in the same place" {
@@ -28,7 +36,7 @@ test "a random walk is still workable once it's shortened, and ends in the same 
     }
 
     var placement = copy start
-    for step in shorten(walk, 4) {
+    for step in shorten(fleet, start, walk) {
       placement = model.moved(fleet, placement, step) else panic("a bad move, with seed {seed}")
     }
 
