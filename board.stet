@@ -1,10 +1,15 @@
 // The search's working copy of the fleet, on which moves are tried and taken back.
 
+part proofs/board
+
 import random
-import ./apart { Memberships, list_memberships }
-import ./fleet { Fleet, is_well_formed }
-import ./loads { sum_profiles }
-import ./plan { Move }
+import ./apart { Memberships, are_complete, list_memberships, meets_rival }
+import ./fleet { Fleet, Resource, is_well_formed }
+import ./loads { load_after_move, sum_profiles }
+import ./plan {
+  Move, after_move, after_moves, capacity_of, goes_to, is_overloaded, is_pinned, is_workable,
+  load_of, may_go, must_stay_apart, one_more_move,
+}
 import ./room { Room }
 import ./shortcuts
 
@@ -44,15 +49,47 @@ pub type Board {
   // The rise that a handicap of 1 is worth.
   handicap_rise: F64 = 0.0,
 }
+  // Whatever the search does, the board's moves keep every rule, and lead to its placement.
+  claim is_well_formed(@fleet, @start)
+  claim is_workable(@fleet, @start, @moves) and @placement == after_moves(@start, @moves)
+
+  // Nothing that's kept for speed is ever stale.
+  claim is_well_formed(@fleet, @placement) and are_complete(@memberships, @fleet)
+  claim have_exact_rooms(@hosts, @fleet, @placement)
+  claim are_seated(@hosts, @seats, @placement)
+
+pub spec fn Board.is_open(self, host: Int) -> Bool {
+  0 <= host < @hosts.size and not @hosts[host].is_closed
+}
+
+pub spec fn Board.is_all_open(self) -> Bool {
+  every host in 0..@hosts.size { @is_open(host) }
+}
+
+// The boards are for the same request, and have the same hosts closed.
+pub spec fn Board.is_set_up_like(self, other: Board) -> Bool {
+  @fleet == other.fleet
+    and @start == other.start
+    and @hosts.size == other.hosts.size
+    and every host in 0..@hosts.size { @is_open(host) == other.is_open(host) }
+}
 
 // The fleet has to have a machine.
 pub fn Board.new(fleet: Fleet, placement: [Int]) -> Board {
   proved require is_well_formed(fleet, placement)
+  claim result.fleet == fleet and result.start == placement and result.moves.is_empty()
+  claim result.is_all_open()
 
   cpu = sum_profiles(fleet, placement, :cpu)
   memory = sum_profiles(fleet, placement, :memory)
   var hosts = List<HostState>(), seats = List<Int>()
   for host, has in fleet.hosts {
+    invariant hosts.size == host and every at, state in hosts {
+      has_exact_rooms(state, fleet, placement, at)
+        and state.residents.is_empty()
+        and not state.is_closed
+    }
+
     hosts.push(HostState {
       cpu: Room.new(has.cpu, cpu[host]),
       memory: Room.new(has.memory, memory[host]),
@@ -60,6 +97,10 @@ pub fn Board.new(fleet: Fleet, placement: [Int]) -> Board {
   }
 
   for machine, host in placement {
+    invariant have_exact_rooms(hosts, fleet, placement)
+    invariant are_seated(hosts, seats, placement[..machine])
+    invariant every state in hosts { not state.is_closed }
+
     seats.push(hosts[host].residents.size)
     hosts[host].residents.push(machine)
   }
@@ -101,6 +142,8 @@ pub fn Board.bulk(self, machine: Int) -> F64 {
 
 // Takes back every move and changes the search's preferences, so that it goes another way.
 pub fn Board.start_over(edit self, edit rng: random.Rng) {
+  claim @is_set_up_like(old self) and @moves.is_empty()
+
   @undo_to(0)
   for edit distortion in @distortions { distortion = (4.0 * rng.float() - 2.0).exp() }
   for edit state in @hosts { state.handicap = rng.float() }
@@ -110,39 +153,80 @@ pub fn Board.start_over(edit self, edit rng: random.Rng) {
 }
 
 pub fn Board.set_closed(edit self, host: Int, is_closed: Bool) {
+  claim @fleet == old @fleet
+    and @start == old @start
+    and @moves == old @moves
+    and @placement == old @placement
+  claim 0 <= host < @hosts.size and @hosts.size == old @hosts.size
+  claim every each in 0..@hosts.size {
+    @is_open(each) == if each == host { not is_closed } else { (old self).is_open(each) }
+  }
+
   @hosts[host].is_closed = is_closed
 }
 
-// Makes a move, which the caller knows to be allowed.
 pub fn Board.move(edit self, machine: Int, to: Int) {
-  @moves.push(Move { machine, from: @placement[machine], to })
-  @relocate(machine, to)
+  proved require may_go(@fleet, @placement, machine, to)
+  claim @is_set_up_like(old self)
+  claim @moves == old @moves + [Move { machine, from: (old @placement)[machine], to }]
+  claim @placement == (old @placement).with_item_at(machine, to)
+
+  move = Move { machine, from: @placement[machine], to }
+  proof one_more_move(@fleet, @start, @moves, move)
+  @moves.push(move)
+  relocate(edit @hosts, edit @seats, edit @placement, @fleet, move)
 }
 
 // Takes back all but the first `kept` moves.
-pub fn Board.undo_to(edit self, kept: Int) {
-  while @moves.size > kept and @moves.pop() is some(move) { @relocate(move.machine, move.from) }
+pub fn Board.undo_to(edit self, kept: Size) {
+  claim @is_set_up_like(old self) and @moves == (old @moves)[..min(kept, old @moves.size)]
+
+  while @moves.size > kept and @moves.pop() is some(move) {
+    proof one_more_move(@fleet, @start, @moves, move)
+    proof stays_well_formed(@fleet, @start, @moves)
+    back = Move { ..move, from: move.to, to: move.from }
+    relocate(edit @hosts, edit @seats, edit @placement, @fleet, back)
+  }
 }
 
 // Reaches the same placement by fewer moves, if it can.
-pub fn Board.take_shortcuts(edit self) { @moves = shortcuts.shorten(@fleet, @start, @moves) }
+pub fn Board.take_shortcuts(edit self) {
+  claim @is_set_up_like(old self) and @placement == old @placement
+  claim @moves.size <= old @moves.size and every move in @moves { goes_to(old @moves, move.to) }
 
-fn Board.relocate(edit self, machine: Int, to: Int) {
-  uses = @fleet.machines[machine]
-  seat = @seats[machine]
+  @moves = shortcuts.shorten(@fleet, @start, @moves)
+}
 
-  edit source = @hosts[@placement[machine]]
+fn relocate(
+  edit hosts: [HostState],
+  edit seats: [Int],
+  edit placement: [Int],
+  fleet: Fleet,
+  move: Move,
+) {
+  proved require is_well_formed(fleet, placement), loads.is_possible(fleet, placement, move)
+  proved require have_exact_rooms(hosts, fleet, placement), are_seated(hosts, seats, placement)
+  claim placement == after_move(old placement, move)
+  claim have_exact_rooms(hosts, fleet, placement)
+  claim are_seated(hosts, seats, placement)
+  claim every host, state in hosts { state.is_closed == (old hosts)[host].is_closed }
+
+  uses = fleet.machines[move.machine]
+  seat = seats[move.machine]
+  proof loads_after_move(fleet, placement, move)
+
+  edit source = hosts[move.from]
   source.cpu.release(uses.cpu)
   source.memory.release(uses.memory)
   _ = source.residents.swap_remove(seat)
-  if source.residents.get(seat) is some(neighbor) { @seats[neighbor] = seat }
+  if source.residents.get(seat) is some(neighbor) { seats[neighbor] = seat }
 
-  edit destination = @hosts[to]
+  edit destination = hosts[move.to]
   destination.cpu.admit(uses.cpu)
   destination.memory.admit(uses.memory)
-  @seats[machine] = destination.residents.size
-  destination.residents.push(machine)
-  @placement[machine] = to
+  seats[move.machine] = destination.residents.size
+  destination.residents.push(move.machine)
+  placement[move.machine] = move.to
 }
 
 // The machines on a host that this one must stay apart from.
@@ -159,31 +243,90 @@ pub fn Board.rivals_on(self, host: Int, machine: Int) -> List<Int> {
 
 // For each host, whether it holds this machine or one that it must stay apart from.
 fn Board.barred_hosts(self, machine: Int) -> List<Bool> {
+  claim result.size == @hosts.size and 0 <= machine < @placement.size
+  claim every host, is_barred in result {
+    is_barred == (host == @placement[machine] or holds_rival(@fleet, @placement, host, machine))
+  }
+
   var is_barred = List.filled(@hosts.size, false)
-  for group in @memberships[machine] {
-    for other in @fleet.apart[group] { is_barred[@placement[other]] = true }
+  for done, group in @memberships[machine] {
+    invariant every host in 0..@hosts.size {
+      is_barred[host] == any earlier in @memberships[machine][..done] {
+        any other in @fleet.apart[earlier] { @placement[other] == host }
+      }
+    }
+
+    spec before = is_barred
+    for at, other in @fleet.apart[group] {
+      invariant every host in 0..@hosts.size {
+        is_barred[host]
+          == (before[host]
+            or any earlier in @fleet.apart[group][..at] { @placement[earlier] == host })
+      }
+
+      is_barred[@placement[other]] = true
+    }
   }
 
   is_barred[@placement[machine]] = true
   is_barred
 }
 
+pub spec fn Board.has_no_place_for(self, machine: Int) -> Bool {
+  every host in 0..@hosts.size {
+    not (@is_open(host) and may_go(@fleet, @placement, machine, host))
+  }
+}
+
+// Whether a machine may go to a host as things stand.
+pub fn Board.allows(self, machine: Int, host: Int) -> Bool {
+  claim result == may_go(@fleet, @placement, machine, host)
+
+  uses = @fleet.machines[machine]
+  state = @hosts[host]
+  proof rooms_decide(self, machine, host)
+  not uses.is_pinned
+    and host != @placement[machine]
+    and state.cpu.rise(uses.cpu) <= state.cpu.least
+    and state.memory.rise(uses.memory) <= state.memory.least
+    and not meets_rival(@memberships, @fleet, @placement, machine, host)
+}
+
+// Where a machine could go, from best to worst.
+type Tier = host_in_use | empty_host | nowhere
+
 // How well a machine suits a host. Less is better, and the earlier fields count first.
-type Fit { wakes_host: Bool, rise: F64, room_left: F64 }
+type Fit { tier: Tier, rise: F64, room_left: F64 }
 
 fn Fit.beats(self, other: Fit) -> Bool {
-  if @wakes_host != other.wakes_host { return other.wakes_host }
+  if @tier != other.tier { return Int(@tier) < Int(other.tier) }
   if @rise != other.rise { @rise < other.rise } else { @room_left < other.room_left }
 }
 
 // Returns the open host whose valleys suit the machine best: the one whose peaks would rise least,
 // and then the fullest. An empty host is the last resort.
 pub fn Board.best_host(self, machine: Int) -> Int? {
+  proved require not is_pinned(@fleet, machine)
+  claim if result is some(host) { @is_open(host) and may_go(@fleet, @placement, machine, host) }
+  claim if result is none { @has_no_place_for(machine) }
+
   uses = @fleet.machines[machine]
   peaks = @peak_hours[machine]
   is_barred = @barred_hosts(machine)
-  var best: Int? = none, best_fit = Fit { wakes_host: true, rise: F64.infinity(), room_left: 0.0 }
+  var best: Int? = none, best_fit = Fit { tier: :nowhere, rise: 0.0, room_left: 0.0 }
   for host, state in @hosts {
+    invariant if best is some(found) {
+      @is_open(found) and may_go(@fleet, @placement, machine, found)
+    }
+
+    invariant if best is none {
+      best_fit.tier is :nowhere and every tried in 0..host {
+        not (@is_open(tried) and may_go(@fleet, @placement, machine, tried))
+      }
+    }
+
+    proof rooms_decide(self, machine, host)
+
     // Two lower bounds on the rise come first, so that few hosts have all of their hours read.
     var cpu = state.cpu.rise_at_own_peak(uses.cpu)
     var memory = state.memory.rise_at_own_peak(uses.memory)
@@ -213,7 +356,7 @@ inline fn Board.fit_that_beats(
 ) -> Fit? {
   if (cpu_rise > state.cpu.least) | (memory_rise > state.memory.least) { return none }
   fit = Fit {
-    wakes_host: state.residents.is_empty(),
+    tier: if state.residents.is_empty() { :empty_host } else { :host_in_use },
     rise: @weigh(cpu_rise, memory_rise) + state.handicap * @handicap_rise,
     room_left: @weigh(state.cpu.least - cpu_rise, state.memory.least - memory_rise),
   }
@@ -224,6 +367,8 @@ inline fn Board.fit_that_beats(
 // Returns at most `count` open hosts that could hold the machine if others left, starting with
 // those that seem to lack the least room.
 pub fn Board.nearest_hosts(self, machine: Int, count: Int) -> List<Int> {
+  claim every host in result { @is_open(host) }
+
   uses = @fleet.machines[machine]
   peaks = @peak_hours[machine]
   var nearest = List<(F64, Int)>()

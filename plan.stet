@@ -130,6 +130,15 @@ pub spec fn is_allowed(fleet: Fleet, placement: [Int], move: Move) -> Bool {
     }
 }
 
+pub spec fn may_go(fleet: Fleet, placement: [Int], machine: Int, to: Int) -> Bool {
+  0 <= machine < placement.size
+    and is_allowed(fleet, placement, Move { machine, from: placement[machine], to })
+}
+
+pub spec fn is_pinned(fleet: Fleet, machine: Int) -> Bool {
+  0 <= machine < fleet.machines.size and fleet.machines[machine].is_pinned
+}
+
 // Each move is allowed once those before it have been made.
 pub spec fn is_workable(fleet: Fleet, start: [Int], moves: [Move]) -> Bool {
   every i, move in moves { is_allowed(fleet, after_moves(start, moves[..i]), move) }

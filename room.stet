@@ -4,29 +4,43 @@ pub type Room {
   // Negative in an overloaded hour.
   pub readonly by_hour: List<Int>,
   // The host's peak, which is kept because it alone rules out most hosts for most machines.
-  pub readonly tightest_hour: Size = 0,
-  pub readonly least: Int = 0,
+  pub readonly tightest_hour: Size,
+  pub readonly least: Int,
 }
+  claim @by_hour.get(@tightest_hour) == some(@least)
+  claim every left in @by_hour { @least <= left }
 
 pub fn Room.new(capacity: Int, load: [Int]) -> Room {
-  var room = Room { by_hour: load.map(amount => capacity - amount) }
-  room.find_peak()
-  room
+  claim result.by_hour.size == load.size
+  claim every hour, left in result.by_hour { left == capacity - load[hour] }
+
+  by_hour = load.map(amount => capacity - amount)
+  (tightest_hour, least) = find_peak(by_hour)
+  Room { by_hour, tightest_hour, least }
 }
 
 pub fn Room.admit(edit self, profile: [u32]) {
+  proved require profile.size == @by_hour.size
+  claim @by_hour.size == profile.size
+  claim every hour, left in @by_hour { left == (old @by_hour)[hour] - profile[hour] }
+
   for hour, amount in profile { @by_hour[hour] -= amount }
-  @find_peak()
+  (@tightest_hour, @least) = find_peak(@by_hour)
 }
 
 pub fn Room.release(edit self, profile: [u32]) {
+  proved require profile.size == @by_hour.size
+  claim @by_hour.size == profile.size
+  claim every hour, left in @by_hour { left == (old @by_hour)[hour] + profile[hour] }
+
   for hour, amount in profile { @by_hour[hour] += amount }
-  @find_peak()
+  (@tightest_hour, @least) = find_peak(@by_hour)
 }
 
-fn Room.find_peak(edit self) {
-  @tightest_hour = @by_hour.find_min_by(left => left) else panic("a profile has at least one hour")
-  @least = @by_hour[@tightest_hour]
+// The hour with the least room, and how much that is.
+fn find_peak(by_hour: [Int]) -> (Size, Int) {
+  hour = by_hour.find_min_by(left => left) else panic("a profile has at least one hour")
+  (hour, by_hour[hour])
 }
 
 // The overload, summed over all hours.
@@ -36,6 +50,7 @@ pub fn Room.excess(self) -> Int { @by_hour.sum(left => max(-left, 0)) }
 // wholly in the host's valleys, and more than `least` for one that doesn't fit.
 pub simd fn Room.rise(self, profile: [u32]) -> Int {
   require profile.size == @by_hour.size
+  claim (result <= @least) == every hour, amount in profile { amount <= @by_hour[hour] }
 
   var least_after = @least
   for hour, amount in profile { least_after = min(least_after, @by_hour[hour] - amount) }
