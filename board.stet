@@ -52,6 +52,9 @@ pub type Board {
   // Whatever the search does, the board's moves keep every rule, and lead to its placement.
   claim is_well_formed(@fleet, @start)
   claim is_workable(@fleet, @start, @moves) and @placement == after_moves(@start, @moves)
+  claim every machine, host in @placement {
+    if is_pinned(@fleet, machine) { @start.get(machine) == some(host) }
+  }
 
   // Nothing that's kept for speed is ever stale.
   claim is_well_formed(@fleet, @placement) and are_complete(@memberships, @fleet)
@@ -72,6 +75,22 @@ pub spec fn Board.is_set_up_like(self, other: Board) -> Bool {
     and @start == other.start
     and @hosts.size == other.hosts.size
     and every host in 0..@hosts.size { @is_open(host) == other.is_open(host) }
+}
+
+// This board has an earlier one's moves, and any more are within the limit.
+pub spec fn Board.extends(self, earlier: Board, limit: Int) -> Bool {
+  @fleet == earlier.fleet
+    and @start == earlier.start
+    and earlier.moves.is_prefix_of(@moves)
+    and @moves.size <= max(earlier.moves.size, limit)
+}
+
+// As well as that, the same hosts are closed, and nothing has gone to one of them.
+pub spec fn Board.continues(self, earlier: Board, limit: Int) -> Bool {
+  @extends(earlier, limit)
+    and @is_set_up_like(earlier)
+    and (every at in earlier.moves.size..@moves.size { @is_open(@moves[at].to) })
+    and every machine, host in @placement { host == earlier.placement[machine] or @is_open(host) }
 }
 
 // The fleet has to have a machine.

@@ -19,6 +19,10 @@ pub fn can_cover(needs: [Need], offers: [Offer]) -> Bool {
 
 // Returns few machines that meet as much of each need as all of them would, the most helpful first.
 pub fn choose(needs: [Need], offers: [Offer]) -> List<Int> {
+  claim every machine in result {
+    any offer in offers { offer.machine == machine }
+  }
+
   goal = reachable(needs, offers)
   var ranked = List<Ranked>()
   for at, offer in offers {

@@ -6,6 +6,7 @@
 import ./board { Board }
 import ./cover
 import ./excess { Excess }
+import ./plan { is_pinned, may_go }
 
 // How many hosts are considered for making room.
 const breadth = 12
@@ -39,6 +40,9 @@ pub fn Reach.is_spent(self, board: Board) -> Bool { board.dead_ends >= @max_dead
 
 // Ends all of a host's overloads, or else changes nothing and returns false.
 pub fn clear(edit board: Board, host: Int, reach: Reach) -> Bool {
+  proved require board.is_all_open()
+  claim board.continues(old board, reach.limit)
+
   board.set_closed(host, true)
   is_clear = shed(edit board, Excess.of(board, host), reach)
   board.set_closed(host, false)
@@ -47,13 +51,22 @@ pub fn clear(edit board: Board, host: Int, reach: Reach) -> Bool {
 
 // Sends away enough machines to meet a closed host's needs, or else changes nothing.
 fn shed(edit board: Board, take excess: Excess, reach: Reach) -> Bool {
+  proved require excess.spares_pinned(board.fleet)
+  claim board.continues(old board, reach.limit)
+  claim result or board.moves == old board.moves
+
   start = board.moves.size
   while cover.can_cover(excess.needs, excess.offers) {
+    invariant board.is_set_up_like(old board) and board.moves == old board.moves
+    invariant excess.spares_pinned(board.fleet)
+
     leaving = cover.choose(excess.needs, excess.offers)
     if leaving.size > reach.limit - start { break }
 
     var stuck = Set<Int>()
     for at, machine in leaving {
+      invariant board.continues(old board, reach.limit)
+
       // A move is set aside for each machine that has yet to leave.
       limit = reach.limit - (leaving.size - 1 - at)
       if not send_away(edit board, machine, Reach { ..reach, limit }) { stuck.add(machine) }
@@ -71,6 +84,10 @@ fn shed(edit board: Board, take excess: Excess, reach: Reach) -> Bool {
 
 // Moves a machine off its host, which has to be closed, or else changes nothing and returns false.
 pub fn send_away(edit board: Board, machine: Int, reach: Reach) -> Bool {
+  proved require not is_pinned(board.fleet, machine)
+  claim board.continues(old board, reach.limit)
+  claim result or board.moves == old board.moves
+
   if board.moves.size >= reach.limit { return false }
   if board.best_host(machine) is some(host) {
     board.move(machine, host)
@@ -83,6 +100,8 @@ pub fn send_away(edit board: Board, machine: Int, reach: Reach) -> Bool {
   }
 
   for host in board.nearest_hosts(machine, breadth) {
+    invariant board.is_set_up_like(old board) and board.moves == old board.moves
+
     inner = Reach { ..reach, limit: reach.limit - 1, depth: reach.depth - 1 }
     if make_room(edit board, host, machine, inner) {
       board.move(machine, host)
@@ -96,15 +115,40 @@ pub fn send_away(edit board: Board, machine: Int, reach: Reach) -> Bool {
   false
 }
 
+// Stops at the first machine that can't leave, and returns false without taking any move back.
+pub fn send_all_away(edit board: Board, machines: [Int], reach: Reach) -> Bool {
+  proved require every machine in machines { not is_pinned(board.fleet, machine) }
+  claim board.continues(old board, reach.limit)
+
+  for machine in machines {
+    invariant board.continues(old board, reach.limit)
+
+    if not send_away(edit board, machine, reach) { return false }
+  }
+
+  true
+}
+
 // Sends away whatever keeps a host from taking a guest, or else changes nothing and returns false.
 fn make_room(edit board: Board, host: Int, guest: Int, reach: Reach) -> Bool {
+  proved require board.is_open(host)
+  claim board.continues(old board, reach.limit)
+  claim if result {
+    may_go(board.fleet, board.placement, guest, host)
+  } else {
+    board.moves == old board.moves
+  }
+
   rivals = board.rivals_on(host, guest)
   if rivals.any(rival => board.fleet.machines[rival].is_pinned) { return false }
 
   start = board.moves.size
   board.set_closed(host, true)
-  has_room = rivals.all(rival => send_away(edit board, rival, reach))
+
+  // The machines to shed are chosen by code that isn't proved, so the board has the last word.
+  has_room = send_all_away(edit board, rivals, reach)
     and shed(edit board, Excess.of(board, host, guest), reach)
+    and board.allows(guest, host)
   board.set_closed(host, false)
   if not has_room { board.undo_to(start) }
   has_room

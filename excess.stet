@@ -2,13 +2,20 @@
 
 import ./board { Board }
 import ./cover { Need, Offer }
-import ./fleet { Resource }
+import ./fleet { Fleet, Resource }
+import ./plan { is_pinned }
 
 // What a host has to shed, and what each machine that may leave it would give.
 pub data Excess { needs: List<Need>, offers: List<Offer> }
 
+pub spec fn Excess.spares_pinned(self, fleet: Fleet) -> Bool {
+  every offer in @offers { not is_pinned(fleet, offer.machine) }
+}
+
 // With a guest, this is what the host would have to shed in order to take that machine.
 pub fn Excess.of(board: Board, host: Int, guest: Int? = none) -> Excess {
+  claim result.spares_pinned(board.fleet)
+
   state = board.hosts[host]
   var needs = List<Need>(), slots = List<(Resource, Size)>()
   for resource in Resource.all {

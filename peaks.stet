@@ -29,6 +29,9 @@ export fn rebalance(fleet: Fleet, edit placement: [Int], budget: Int, goal: Goal
   if budget < 0 { fail :negative_budget }
 
   moves = search.propose(fleet, placement, budget, goal)
+
+  // The search is proved to pass both checks. They stay as a second line of defense.
+  prove moves.size <= budget and is_workable(fleet, placement, moves)
   if moves.size > budget { panic("the search went over its budget") }
   end = replay(fleet, placement, moves) else panic("the search proposed a move that breaks a rule")
   prove every made in 0..moves.size + 1 {

@@ -34,6 +34,9 @@ fn is_sooner(a: Job, b: Job) -> Bool {
 
 // Clears as many hosts as it can, starting with those that take the fewest moves.
 pub fn clear_hosts(edit board: Board, budget: Int) {
+  proved require board.is_all_open()
+  claim board.continues(old board, budget)
+
   var jobs = Heap<Job>()
   for host, state in board.hosts {
     if not state.is_overloaded() { continue }
@@ -47,6 +50,8 @@ pub fn clear_hosts(edit board: Board, budget: Int) {
   }
 
   while board.moves.size < budget and jobs.pop(is_sooner) is some(job) {
+    invariant board.continues(old board, budget)
+
     if not attempt(edit board, job, budget) and job.detours <= max_counted_detours {
       jobs.push(Job { ..job, detours: job.detours + 1 }, is_sooner)
     }
@@ -54,9 +59,14 @@ pub fn clear_hosts(edit board: Board, budget: Int) {
 }
 
 fn attempt(edit board: Board, job: Job, budget: Int) -> Bool {
+  proved require board.is_all_open()
+  claim board.continues(old board, budget)
+
   is_counted = job.detours <= max_counted_detours
   limit = if is_counted { min(board.moves.size + job.fewest + job.detours, budget) } else { budget }
   for depth in 0..=min(job.detours, max_depth) {
+    invariant board.continues(old board, budget)
+
     reach = Reach.of(board, limit, depth) else break
     if evict.clear(edit board, job.host, reach) { return true }
   }
@@ -66,6 +76,9 @@ fn attempt(edit board: Board, job: Job, budget: Int) -> Bool {
 
 // Lessens the overloads that can't be ended, starting with the worst host.
 pub fn ease_hosts(edit board: Board, budget: Int) {
+  proved require board.is_all_open()
+  claim board.continues(old board, budget)
+
   var overloaded = List<(F64, Int)>()
   for host, state in board.hosts {
     if state.is_overloaded() { overloaded.push((Excess.of(board, host).total(), host)) }
@@ -73,7 +86,11 @@ pub fn ease_hosts(edit board: Board, budget: Int) {
 
   overloaded.sort_by(((severity, _)) => -severity)
   for depth in 0..=1 {
+    invariant board.continues(old board, budget)
+
     for (_, host) in overloaded {
+      invariant board.continues(old board, budget)
+
       reach = Reach.of(board, budget, depth) else return
       board.set_closed(host, true)
       ease(edit board, host, reach)
@@ -84,12 +101,18 @@ pub fn ease_hosts(edit board: Board, budget: Int) {
 
 // Every machine that would help is offered a direct move, even once the reach is spent.
 fn ease(edit board: Board, host: Int, reach: Reach) {
+  claim board.continues(old board, reach.limit)
+
   var stuck = Set<Int>(), excess = Excess.of(board, host)
   while board.moves.size < reach.limit {
+    invariant board.continues(old board, reach.limit) and excess.spares_pinned(board.fleet)
+
     before = board.moves.size
     leaving = cover.choose(excess.needs, excess.offers)
     if leaving.is_empty() { return }
     for machine in leaving {
+      invariant board.continues(old board, reach.limit)
+
       if not evict.send_away(edit board, machine, reach) { stuck.add(machine) }
     }
 

@@ -1,5 +1,5 @@
 // Makes a list of moves one at a time, and refuses the list if any of them breaks a rule. Every
-// plan passes through here, so the search that proposes it needn't be trusted.
+// plan passes through here, on sums that are made afresh and not taken from the search.
 
 import ./apart { are_complete, list_memberships, meets_rival }
 import ./fleet { Fleet, is_well_formed }

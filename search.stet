@@ -1,11 +1,11 @@
-// Proposes the moves. Nothing here is proved, so each proposal is replayed before it's used.
+// Proposes the moves.
 
 import random
 import ./board { Board }
 import ./consolidate
 import ./evict { stamina }
 import ./fleet { Fleet, is_well_formed }
-import ./plan { Goal, Move }
+import ./plan { Goal, Move, is_workable }
 import ./relief
 
 // An early move can take the room that a later one needs, so a small fleet is searched several
@@ -18,7 +18,8 @@ const max_retries = 32
 const min_charged_hours = 24
 
 pub fn propose(fleet: Fleet, placement: [Int], budget: Int, goal: Goal = :relieve) -> List<Move> {
-  proved require is_well_formed(fleet, placement)
+  proved require is_well_formed(fleet, placement), budget >= 0
+  claim is_workable(fleet, placement, result) and result.size <= budget
 
   if fleet.machines.is_empty() or budget == 0 { return [] }
   var board = Board.new(fleet, placement), later_dead_ends = 0
@@ -31,6 +32,9 @@ pub fn propose(fleet: Fleet, placement: [Int], budget: Int, goal: Goal = :reliev
   var rng = random.new(0)  // The same request always gets the same plan.
   size = (fleet.machines.size + fleet.hosts.size) * max(fleet.hours(), min_charged_hours)
   for _ in 0..min(retry_allowance / size, max_retries) {
+    invariant board.fleet == fleet and board.start == placement and board.is_all_open()
+    invariant is_workable(fleet, placement, best) and best.size <= budget
+
     if board.dead_ends >= stamina { break }
     board.start_over(edit rng)
     search(edit board, budget, goal, edit later_dead_ends)
@@ -44,6 +48,9 @@ pub fn propose(fleet: Fleet, placement: [Int], budget: Int, goal: Goal = :reliev
 // Relieves the overloads, and then empties hosts if that's the goal. The dead ends of that second
 // part are kept out of the board's count, or they would cost the overloads some of their retries.
 fn search(edit board: Board, budget: Int, goal: Goal, edit later_dead_ends: Int) {
+  proved require board.is_all_open(), board.moves.size <= budget
+  claim board.is_set_up_like(old board) and board.moves.size <= budget
+
   relieve(edit board, budget)
   if goal is :relieve { return }
 
@@ -56,7 +63,12 @@ fn search(edit board: Board, budget: Int, goal: Goal, edit later_dead_ends: Int)
 
 // Each gain may open the way to another. This ends, since a gain lowers the total overload.
 fn relieve(edit board: Board, budget: Int) {
+  proved require board.is_all_open(), board.moves.size <= budget
+  claim board.is_set_up_like(old board) and board.moves.size <= budget
+
   while board.moves.size < budget {
+    invariant board.is_set_up_like(old board) and board.moves.size <= budget
+
     before = board.moves.size
     relief.clear_hosts(edit board, budget)
     if board.moves.size == before { relief.ease_hosts(edit board, budget) }
@@ -68,7 +80,12 @@ fn relieve(edit board: Board, budget: Int) {
 // Empties hosts, each of which may give an overload the room that it lacked. This ends, since
 // emptying a host doesn't raise the total overload.
 fn gather(edit board: Board, budget: Int) {
+  proved require board.is_all_open(), board.moves.size <= budget
+  claim board.is_set_up_like(old board) and board.moves.size <= budget
+
   while board.moves.size < budget {
+    invariant board.is_set_up_like(old board) and board.moves.size <= budget
+
     before = board.moves.size
     consolidate.empty_hosts(edit board, budget, depth: 0)
     if board.moves.size == before { consolidate.empty_hosts(edit board, budget, depth: 1) }
