@@ -12,6 +12,8 @@ pub data Need { amount: Int, weight: F64 }
 // chosen, since it's easier to place.
 pub data Offer { machine: Int, amounts: List<Int>, bulk: F64 }
 
+pub fn Offer.helps(self) -> Bool { @amounts.any(amount => amount > 0) }
+
 // Whether all of the offers together meet every need.
 pub fn can_cover(needs: [Need], offers: [Offer]) -> Bool {
   reachable(needs, offers) == needs.map(need => need.amount)

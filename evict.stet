@@ -87,6 +87,7 @@ pub fn send_away(edit board: Board, machine: Int, reach: Reach) -> Bool {
   proved require not is_pinned(board.fleet, machine)
   claim board.continues(old board, reach.limit)
   claim result or board.moves == old board.moves
+  claim result or board.moves.size >= reach.limit or (old board).has_no_place_for(machine)
 
   if board.moves.size >= reach.limit { return false }
   if board.best_host(machine) is some(host) {

@@ -3,7 +3,7 @@
 import ./fleet { Fleet, Problem, is_well_formed }
 import ./harm { does_no_harm, workable_moves_do_no_harm }
 import ./loads { find_overloads }
-import ./plan { Goal, Plan, after_moves, is_exact_report, is_workable }
+import ./plan { Goal, Plan, after_moves, is_exact_report, is_workable, no_move_helps }
 import ./replay { replay }
 import ./search
 
@@ -17,6 +17,11 @@ export fn rebalance(fleet: Fleet, edit placement: [Int], budget: Int, goal: Goal
   claim if succeeds { is_workable(fleet, old placement, result.moves) }
   claim if succeeds { placement == after_moves(old placement, result.moves) }
   claim if succeeds { is_exact_report(fleet, placement, result.overloads) }
+
+  // It doesn't give up while it has budget left, and one more move would lessen an overload.
+  claim if succeeds {
+    result.moves.size == budget or no_move_helps(fleet, placement)
+  }
 
   // The controller may stop after any number of the moves, and no harm is done.
   claim if succeeds {

@@ -144,6 +144,29 @@ pub spec fn is_workable(fleet: Fleet, start: [Int], moves: [Move]) -> Bool {
   every i, move in moves { is_allowed(fleet, after_moves(start, moves[..i]), move) }
 }
 
+// The machine uses some of a resource in an hour when its host is short of it.
+pub spec fn adds_to_overload(fleet: Fleet, placement: [Int], machine: Int) -> Bool {
+  0 <= machine < placement.size and any hour in 0..fleet.hours() {
+    any resource: Resource {
+      is_overloaded(fleet, placement, placement[machine], hour, resource)
+        and use_of(fleet, machine, hour, resource) > 0
+    }
+  }
+}
+
+// No allowed move would lessen one of this host's overloads.
+pub spec fn no_move_relieves(fleet: Fleet, placement: [Int], host: Int) -> Bool {
+  every machine in 0..placement.size {
+    if placement[machine] == host and adds_to_overload(fleet, placement, machine) {
+      every to in 0..fleet.hosts.size { not may_go(fleet, placement, machine, to) }
+    }
+  }
+}
+
+pub spec fn no_move_helps(fleet: Fleet, placement: [Int]) -> Bool {
+  every host in 0..fleet.hosts.size { no_move_relieves(fleet, placement, host) }
+}
+
 pub spec fn goes_to(moves: [Move], host: Int) -> Bool {
   any move in moves { move.to == host }
 }

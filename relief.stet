@@ -4,6 +4,7 @@ import ./board { Board }
 import ./cover
 import ./evict { Reach }
 import ./excess { Excess }
+import ./plan { adds_to_overload, is_pinned, no_move_helps, no_move_relieves }
 
 const max_depth = 2
 
@@ -78,18 +79,37 @@ fn attempt(edit board: Board, job: Job, budget: Int) -> Bool {
 pub fn ease_hosts(edit board: Board, budget: Int) {
   proved require board.is_all_open()
   claim board.continues(old board, budget)
+  claim if old board.moves.size == board.moves.size and board.moves.size < budget {
+    no_move_helps(board.fleet, board.placement)
+  }
 
+  spec fleet = board.fleet
+  spec placement = board.placement
   var overloaded = List<(F64, Int)>()
   for host, state in board.hosts {
+    invariant every done in 0..host {
+      no_move_relieves(fleet, placement, done) or any each in overloaded { each.1 == done }
+    }
+
     if state.is_overloaded() { overloaded.push((Excess.of(board, host).total(), host)) }
   }
 
   overloaded.sort_by(((severity, _)) => -severity)
-  for depth in 0..=1 {
+  for depth in 0..2 {
     invariant board.continues(old board, budget)
 
-    for (_, host) in overloaded {
+    invariant if depth > 0
+        and old board.moves.size == board.moves.size
+        and board.moves.size < budget {
+      no_move_helps(fleet, placement)
+    }
+
+    for at, (_, host) in overloaded {
       invariant board.continues(old board, budget)
+      invariant if old board.moves.size == board.moves.size and board.moves.size < budget {
+        (depth == 0 or no_move_helps(fleet, placement))
+          and every done in overloaded[..at] { no_move_relieves(fleet, placement, done.1) }
+      }
 
       reach = Reach.of(board, budget, depth) else return
       board.set_closed(host, true)
@@ -101,17 +121,27 @@ pub fn ease_hosts(edit board: Board, budget: Int) {
 
 // Every machine that would help is offered a direct move, even once the reach is spent.
 fn ease(edit board: Board, host: Int, reach: Reach) {
+  proved require every other in 0..board.hosts.size { other == host or board.is_open(other) }
   claim board.continues(old board, reach.limit)
+  claim if old board.moves.size == board.moves.size and board.moves.size < reach.limit {
+    no_move_relieves(board.fleet, board.placement, host)
+  }
 
   var stuck = Set<Int>(), excess = Excess.of(board, host)
-  while board.moves.size < reach.limit {
+  while board.moves.size < reach.limit and excess.can_be_lessened() {
     invariant board.continues(old board, reach.limit) and excess.spares_pinned(board.fleet)
+    invariant if old board.moves.size == board.moves.size {
+      are_stuck(old board, stuck) and overlooks_none(old board, host, excess, stuck)
+    }
 
     before = board.moves.size
     leaving = cover.choose(excess.needs, excess.offers)
-    if leaving.is_empty() { return }
+    if leaving.is_empty() { panic("a machine would help, but none was chosen") }
     for machine in leaving {
       invariant board.continues(old board, reach.limit)
+      invariant if old board.moves.size == board.moves.size {
+        are_stuck(old board, stuck) and overlooks_none(old board, host, excess, stuck)
+      }
 
       if not evict.send_away(edit board, machine, reach) { stuck.add(machine) }
     }
@@ -122,10 +152,29 @@ fn ease(edit board: Board, host: Int, reach: Reach) {
     // Finding the rest out one choice at a time would be quadratic on a host with many machines.
     if reach.is_spent(board) {
       for offer in excess.offers {
+        invariant if old board.moves.size == board.moves.size {
+          are_stuck(old board, stuck) and overlooks_none(old board, host, excess, stuck)
+        }
+
         if board.best_host(offer.machine) is none { stuck.add(offer.machine) }
       }
 
       excess.rule_out(stuck)
+    }
+  }
+}
+
+spec fn are_stuck(board: Board, machines: Set<Int>) -> Bool {
+  every machine in machines { board.has_no_place_for(machine) }
+}
+
+// Each machine whose leaving would help the host is still to be tried, or else is stuck.
+spec fn overlooks_none(board: Board, host: Int, excess: Excess, stuck: Set<Int>) -> Bool {
+  every machine, home in board.placement {
+    if home == host
+        and not is_pinned(board.fleet, machine)
+        and adds_to_overload(board.fleet, board.placement, machine) {
+      excess.counts_on(machine) or stuck.has(machine)
     }
   }
 }

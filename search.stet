@@ -5,7 +5,7 @@ import ./board { Board }
 import ./consolidate
 import ./evict { stamina }
 import ./fleet { Fleet, is_well_formed }
-import ./plan { Goal, Move, is_workable }
+import ./plan { Goal, Move, after_moves, is_workable, no_move_helps }
 import ./relief
 
 // An early move can take the room that a later one needs, so a small fleet is searched several
@@ -20,6 +20,7 @@ const min_charged_hours = 24
 pub fn propose(fleet: Fleet, placement: [Int], budget: Int, goal: Goal = :relieve) -> List<Move> {
   proved require is_well_formed(fleet, placement), budget >= 0
   claim is_workable(fleet, placement, result) and result.size <= budget
+  claim result.size == budget or no_move_helps(fleet, after_moves(placement, result))
 
   if fleet.machines.is_empty() or budget == 0 { return [] }
   var board = Board.new(fleet, placement), later_dead_ends = 0
@@ -34,6 +35,7 @@ pub fn propose(fleet: Fleet, placement: [Int], budget: Int, goal: Goal = :reliev
   for _ in 0..min(retry_allowance / size, max_retries) {
     invariant board.fleet == fleet and board.start == placement and board.is_all_open()
     invariant is_workable(fleet, placement, best) and best.size <= budget
+    invariant best.size == budget or no_move_helps(fleet, after_moves(placement, best))
 
     if board.dead_ends >= stamina { break }
     board.start_over(edit rng)
@@ -45,11 +47,17 @@ pub fn propose(fleet: Fleet, placement: [Int], budget: Int, goal: Goal = :reliev
   best
 }
 
+// The budget is just used up, or else no move would lessen an overload.
+spec fn is_finished(board: Board, budget: Int) -> Bool {
+  board.moves.size == budget
+    or (board.moves.size < budget and no_move_helps(board.fleet, board.placement))
+}
+
 // Relieves the overloads, and then empties hosts if that's the goal. The dead ends of that second
 // part are kept out of the board's count, or they would cost the overloads some of their retries.
 fn search(edit board: Board, budget: Int, goal: Goal, edit later_dead_ends: Int) {
   proved require board.is_all_open(), board.moves.size <= budget
-  claim board.is_set_up_like(old board) and board.moves.size <= budget
+  claim board.is_set_up_like(old board) and is_finished(board, budget)
 
   relieve(edit board, budget)
   if goal is :relieve { return }
@@ -64,7 +72,7 @@ fn search(edit board: Board, budget: Int, goal: Goal, edit later_dead_ends: Int)
 // Each gain may open the way to another. This ends, since a gain lowers the total overload.
 fn relieve(edit board: Board, budget: Int) {
   proved require board.is_all_open(), board.moves.size <= budget
-  claim board.is_set_up_like(old board) and board.moves.size <= budget
+  claim board.is_set_up_like(old board) and is_finished(board, budget)
 
   while board.moves.size < budget {
     invariant board.is_set_up_like(old board) and board.moves.size <= budget
@@ -80,11 +88,11 @@ fn relieve(edit board: Board, budget: Int) {
 // Empties hosts, each of which may give an overload the room that it lacked. This ends, since
 // emptying a host doesn't raise the total overload.
 fn gather(edit board: Board, budget: Int) {
-  proved require board.is_all_open(), board.moves.size <= budget
-  claim board.is_set_up_like(old board) and board.moves.size <= budget
+  proved require board.is_all_open(), is_finished(board, budget)
+  claim board.is_set_up_like(old board) and is_finished(board, budget)
 
   while board.moves.size < budget {
-    invariant board.is_set_up_like(old board) and board.moves.size <= budget
+    invariant board.is_set_up_like(old board) and is_finished(board, budget)
 
     before = board.moves.size
     consolidate.empty_hosts(edit board, budget, depth: 0)
