@@ -5,6 +5,7 @@ part proofs/board
 import random
 import ./apart { Memberships, are_complete, list_memberships, meets_rival }
 import ./fleet { Fleet, Resource, is_well_formed }
+import ./harm
 import ./loads { load_after_move, sum_profiles }
 import ./plan {
   Move, after_move, after_moves, capacity_of, goes_to, is_overloaded, is_pinned, is_workable,
@@ -75,6 +76,10 @@ pub spec fn Board.is_set_up_like(self, other: Board) -> Bool {
     and @start == other.start
     and @hosts.size == other.hosts.size
     and every host in 0..@hosts.size { @is_open(host) == other.is_open(host) }
+}
+
+pub spec fn Board.is_calm(self) -> Bool {
+  every state in @hosts { state.cpu.least >= 0 and state.memory.least >= 0 }
 }
 
 // This board has an earlier one's moves, and any more are within the limit.

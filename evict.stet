@@ -82,11 +82,17 @@ fn shed(edit board: Board, take excess: Excess, reach: Reach) -> Bool {
   false
 }
 
+// The machine is on none of the hosts that are being cleared.
+spec fn has_left(board: Board, machine: Int) -> Bool {
+  0 <= machine < board.placement.size and board.is_open(board.placement[machine])
+}
+
 // Moves a machine off its host, which has to be closed, or else changes nothing and returns false.
 pub fn send_away(edit board: Board, machine: Int, reach: Reach) -> Bool {
   proved require not is_pinned(board.fleet, machine)
   claim board.continues(old board, reach.limit)
   claim result or board.moves == old board.moves
+  claim if result { has_left(board, machine) }
   claim result or board.moves.size >= reach.limit or (old board).has_no_place_for(machine)
 
   if board.moves.size >= reach.limit { return false }
@@ -120,9 +126,13 @@ pub fn send_away(edit board: Board, machine: Int, reach: Reach) -> Bool {
 pub fn send_all_away(edit board: Board, machines: [Int], reach: Reach) -> Bool {
   proved require every machine in machines { not is_pinned(board.fleet, machine) }
   claim board.continues(old board, reach.limit)
+  claim if result {
+    every machine in machines { has_left(board, machine) }
+  }
 
-  for machine in machines {
+  for at, machine in machines {
     invariant board.continues(old board, reach.limit)
+    invariant every done in machines[..at] { has_left(board, done) }
 
     if not send_away(edit board, machine, reach) { return false }
   }

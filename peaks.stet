@@ -3,7 +3,10 @@
 import ./fleet { Fleet, Problem, is_well_formed }
 import ./harm { does_no_harm, workable_moves_do_no_harm }
 import ./loads { find_overloads }
-import ./plan { Goal, Plan, after_moves, is_exact_report, is_workable, no_move_helps }
+import ./plan {
+  Goal, Plan, after_moves, has_no_overload, is_exact_report, is_workable, no_move_helps,
+  only_consolidates,
+}
 import ./replay { replay }
 import ./search
 
@@ -21,6 +24,14 @@ export fn rebalance(fleet: Fleet, edit placement: [Int], budget: Int, goal: Goal
   // It doesn't give up while it has budget left, and one more move would lessen an overload.
   claim if succeeds {
     result.moves.size == budget or no_move_helps(fleet, placement)
+  }
+
+  // A fleet with no overload is left alone, except to empty hosts if the caller asks for that.
+  claim if succeeds and has_no_overload(fleet, old placement) {
+    match goal {
+      :relieve => result.moves.is_empty()
+      :consolidate => only_consolidates(old placement, result.moves)
+    }
   }
 
   // The controller may stop after any number of the moves, and no harm is done.

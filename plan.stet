@@ -167,6 +167,25 @@ pub spec fn no_move_helps(fleet: Fleet, placement: [Int]) -> Bool {
   every host in 0..fleet.hosts.size { no_move_relieves(fleet, placement, host) }
 }
 
+pub spec fn has_no_overload(fleet: Fleet, placement: [Int]) -> Bool {
+  every host in 0..fleet.hosts.size {
+    every hour in 0..fleet.hours() {
+      every resource: Resource { not is_overloaded(fleet, placement, host, hour, resource) }
+    }
+  }
+}
+
+// Some host that was in use has been emptied, and none that was empty is in use.
+pub spec fn frees_a_host(before: [Int], after: [Int]) -> Bool {
+  (any host in before { not after.has(host) }) and every host in after { before.has(host) }
+}
+
+// No move goes to a host that was empty, and there are no moves unless they free a host.
+pub spec fn only_consolidates(start: [Int], moves: [Move]) -> Bool {
+  (every move in moves { start.has(move.to) })
+    and (moves.is_empty() or frees_a_host(start, after_moves(start, moves)))
+}
+
 pub spec fn goes_to(moves: [Move], host: Int) -> Bool {
   any move in moves { move.to == host }
 }

@@ -37,9 +37,12 @@ fn is_sooner(a: Job, b: Job) -> Bool {
 pub fn clear_hosts(edit board: Board, budget: Int) {
   proved require board.is_all_open()
   claim board.continues(old board, budget)
+  claim if (old board).is_calm() { board.moves == old board.moves }
 
   var jobs = Heap<Job>()
   for host, state in board.hosts {
+    invariant if board.is_calm() { jobs.items().is_empty() }
+
     if not state.is_overloaded() { continue }
     excess = Excess.of(board, host)
     if not cover.can_cover(excess.needs, excess.offers) { continue }
@@ -52,6 +55,9 @@ pub fn clear_hosts(edit board: Board, budget: Int) {
 
   while board.moves.size < budget and jobs.pop(is_sooner) is some(job) {
     invariant board.continues(old board, budget)
+    invariant if (old board).is_calm() {
+      jobs.items().is_empty() and board.moves == old board.moves
+    }
 
     if not attempt(edit board, job, budget) and job.detours <= max_counted_detours {
       jobs.push(Job { ..job, detours: job.detours + 1 }, is_sooner)
@@ -83,6 +89,8 @@ pub fn ease_hosts(edit board: Board, budget: Int) {
     no_move_helps(board.fleet, board.placement)
   }
 
+  claim if (old board).is_calm() { board.moves == old board.moves }
+
   spec fleet = board.fleet
   spec placement = board.placement
   var overloaded = List<(F64, Int)>()
@@ -90,6 +98,8 @@ pub fn ease_hosts(edit board: Board, budget: Int) {
     invariant every done in 0..host {
       no_move_relieves(fleet, placement, done) or any each in overloaded { each.1 == done }
     }
+
+    invariant if board.is_calm() { overloaded.is_empty() }
 
     if state.is_overloaded() { overloaded.push((Excess.of(board, host).total(), host)) }
   }
@@ -104,12 +114,16 @@ pub fn ease_hosts(edit board: Board, budget: Int) {
       no_move_helps(fleet, placement)
     }
 
+    invariant if overloaded.is_empty() { board.moves == old board.moves }
+
     for at, (_, host) in overloaded {
       invariant board.continues(old board, budget)
       invariant if old board.moves.size == board.moves.size and board.moves.size < budget {
         (depth == 0 or no_move_helps(fleet, placement))
           and every done in overloaded[..at] { no_move_relieves(fleet, placement, done.1) }
       }
+
+      invariant if overloaded.is_empty() { board.moves == old board.moves }
 
       reach = Reach.of(board, budget, depth) else return
       board.set_closed(host, true)

@@ -1,11 +1,13 @@
 // Proposes the moves.
 
 import random
-import ./board { Board }
+import ./board { Board, stays_calm }
 import ./consolidate
 import ./evict { stamina }
 import ./fleet { Fleet, is_well_formed }
-import ./plan { Goal, Move, after_moves, is_workable, no_move_helps }
+import ./plan {
+  Goal, Move, after_moves, has_no_overload, is_workable, no_move_helps, only_consolidates,
+}
 import ./relief
 
 // An early move can take the room that a later one needs, so a small fleet is searched several
@@ -21,6 +23,7 @@ pub fn propose(fleet: Fleet, placement: [Int], budget: Int, goal: Goal = :reliev
   proved require is_well_formed(fleet, placement), budget >= 0
   claim is_workable(fleet, placement, result) and result.size <= budget
   claim result.size == budget or no_move_helps(fleet, after_moves(placement, result))
+  claim respects_calm(fleet, placement, result, goal)
 
   if fleet.machines.is_empty() or budget == 0 { return [] }
   var board = Board.new(fleet, placement), later_dead_ends = 0
@@ -36,6 +39,7 @@ pub fn propose(fleet: Fleet, placement: [Int], budget: Int, goal: Goal = :reliev
     invariant board.fleet == fleet and board.start == placement and board.is_all_open()
     invariant is_workable(fleet, placement, best) and best.size <= budget
     invariant best.size == budget or no_move_helps(fleet, after_moves(placement, best))
+    invariant respects_calm(fleet, placement, best, goal)
 
     if board.dead_ends >= stamina { break }
     board.start_over(edit rng)
@@ -53,12 +57,21 @@ spec fn is_finished(board: Board, budget: Int) -> Bool {
     or (board.moves.size < budget and no_move_helps(board.fleet, board.placement))
 }
 
+// A fleet with no overload gets no moves, except to empty hosts if that's the goal.
+spec fn respects_calm(fleet: Fleet, start: [Int], moves: [Move], goal: Goal) -> Bool {
+  not has_no_overload(fleet, start)
+    or moves.is_empty()
+    or (goal is :consolidate and only_consolidates(start, moves))
+}
+
 // Relieves the overloads, and then empties hosts if that's the goal. The dead ends of that second
 // part are kept out of the board's count, or they would cost the overloads some of their retries.
 fn search(edit board: Board, budget: Int, goal: Goal, edit later_dead_ends: Int) {
-  proved require board.is_all_open(), board.moves.size <= budget
+  proved require board.is_all_open(), board.moves.is_empty(), budget >= 0
   claim board.is_set_up_like(old board) and is_finished(board, budget)
+  claim respects_calm(board.fleet, board.start, board.moves, goal)
 
+  proof stays_calm(board)
   relieve(edit board, budget)
   if goal is :relieve { return }
 
@@ -73,9 +86,11 @@ fn search(edit board: Board, budget: Int, goal: Goal, edit later_dead_ends: Int)
 fn relieve(edit board: Board, budget: Int) {
   proved require board.is_all_open(), board.moves.size <= budget
   claim board.is_set_up_like(old board) and is_finished(board, budget)
+  claim if (old board).is_calm() { board.moves == old board.moves }
 
   while board.moves.size < budget {
     invariant board.is_set_up_like(old board) and board.moves.size <= budget
+    invariant if (old board).is_calm() { board.moves == old board.moves }
 
     before = board.moves.size
     relief.clear_hosts(edit board, budget)
@@ -88,17 +103,22 @@ fn relieve(edit board: Board, budget: Int) {
 // Empties hosts, each of which may give an overload the room that it lacked. This ends, since
 // emptying a host doesn't raise the total overload.
 fn gather(edit board: Board, budget: Int) {
-  proved require board.is_all_open(), is_finished(board, budget)
+  proved require board.is_all_open(),
+    is_finished(board, budget),
+    respects_calm(board.fleet, board.start, board.moves, :consolidate)
   claim board.is_set_up_like(old board) and is_finished(board, budget)
+  claim respects_calm(board.fleet, board.start, board.moves, :consolidate)
 
   while board.moves.size < budget {
     invariant board.is_set_up_like(old board) and is_finished(board, budget)
+    invariant respects_calm(board.fleet, board.start, board.moves, :consolidate)
 
     before = board.moves.size
     consolidate.empty_hosts(edit board, budget, depth: 0)
     if board.moves.size == before { consolidate.empty_hosts(edit board, budget, depth: 1) }
     if board.moves.size == before { return }
     board.take_shortcuts()
+    proof stays_calm(board)
     relieve(edit board, budget)
   }
 }
