@@ -1,4 +1,5 @@
 import ./fleet { Machine }
+import ./model
 import ./samples { hosts_of, using }
 
 test "a machine goes where its peak meets a valley" {
@@ -56,5 +57,40 @@ test "after moves and undos, a board is what a new one would be" (
     state = board.hosts[host]
     expect state.residents.sorted() == fresh.residents
     expect state.cpu.by_hour == fresh.cpu.by_hour and state.cpu.least == fresh.cpu.least
+  }
+}
+
+// A host's highest load of each resource, as shares of the fleet's total, added together.
+fn peaks_of(fleet: Fleet, placement: [Int], host: Int) -> F64 {
+  Resource.all.sum(resource => {
+    var load = List.filled(fleet.hours(), 0)
+    for machine, home in placement {
+      if home != host { continue }
+      for hour, amount in fleet.machines[machine].profile(resource) { load[hour] += amount }
+    }
+
+    F64(load.max() else 0) / F64(max(fleet.hosts.sum(has => Int(has.capacity(resource))), 1))
+  })
+}
+
+test "a machine goes where the peaks rise least, and to an empty host only if no other will do" {
+  for seed in 0..40 {
+    (fleet, start) = model.varied_fleet(u64(seed), 30 + seed)
+    board = Board.new(fleet, start)
+    for machine, from in start.first_items(10) {
+      if fleet.machines[machine].is_pinned { continue }
+      var rises = Map<Int, F64>()
+      for to in 0..fleet.hosts.size {
+        next = model.moved(fleet, start, Move { machine, from, to }) else continue
+        rises[to] = peaks_of(fleet, next, to) - peaks_of(fleet, start, to)
+      }
+
+      if rises.any((host, _) => start.has(host)) { rises.retain((host, _) => start.has(host)) }
+      expect (board.best_host(machine) is none) == rises.is_empty()
+      best = board.best_host(machine) else continue
+
+      // The two sides round differently.
+      expect rises.all((_, rise) => rises[best] <= rise + 1e-13)
+    }
   }
 }

@@ -184,6 +184,32 @@ test "a budget of one move clears a host, if any one move would" {
   expect cleared > 300
 }
 
+type OneToFive = Int where 1 <= it <= 5
+
+test "hosts are cleared in order of the moves they take, and then the worst first" (
+  crowds: [(OneToFive, OneToFive); 6],
+  budget: u8,
+) {
+  // Each host is filled by a pinned machine, and has a crowd of equal ones that all have to leave.
+  var fleet = Fleet { machines: [], hosts: hosts_of([9, 9, 9, 9, 9, 9, 999]) }, start = List<Int>()
+  var expected = List<Int>()
+  for host, (count, size) in crowds {
+    fleet.machines.push(pinned([9]))
+    fleet.machines.grow_by(count, using([u32(size)]))
+    start.grow_by(1 + count, host)
+    expected.grow_by(count, host)
+  }
+
+  expected.sort_by(host => (Int(crowds[host].0), -crowds[host].1))
+  limit = budget % (expected.size + 1)
+  sources = propose(fleet, start, limit).map(step => step.from)
+  expect sources.size == limit
+
+  // Moves that are too few to clear the next host may go to any other.
+  whole = expected[..limit].filter(host => expected.get(limit) != host)
+  expect sources[..whole.size] == whole
+}
+
 test "plans are ranked by overloaded hosts, total overload, hosts in use, and then moves" {
   ranked = [
     Score { overloaded_hosts: 1, excess: 0.5, hosts_in_use: 5, moves: 5 },
