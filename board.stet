@@ -6,7 +6,7 @@ import random
 import ./apart { Memberships, are_complete, list_memberships, meets_rival }
 import ./fleet { Fleet, Resource, is_well_formed }
 import ./harm
-import ./loads { load_after_move, sum_profiles }
+import ./loads { sum_profiles }
 import ./plan {
   Move, after_move, after_moves, capacity_of, goes_to, is_overloaded, is_pinned, is_workable,
   load_of, may_go, must_stay_apart, one_more_move,
@@ -57,7 +57,7 @@ pub type Board {
     if is_pinned(@fleet, machine) { @start.get(machine) == some(host) }
   }
 
-  // Nothing that's kept for speed is ever stale.
+  // The groups, rooms and residents that are kept for speed are never stale.
   claim is_well_formed(@fleet, @placement) and are_complete(@memberships, @fleet)
   claim have_exact_rooms(@hosts, @fleet, @placement)
   claim are_seated(@hosts, @seats, @placement)
@@ -78,6 +78,7 @@ pub spec fn Board.is_set_up_like(self, other: Board) -> Bool {
     and every host in 0..@hosts.size { @is_open(host) == other.is_open(host) }
 }
 
+// No host is overloaded.
 pub spec fn Board.is_calm(self) -> Bool {
   every state in @hosts { state.cpu.least >= 0 and state.memory.least >= 0 }
 }
@@ -121,10 +122,6 @@ pub fn Board.new(fleet: Fleet, placement: [Int]) -> Board {
   }
 
   for machine, host in placement {
-    invariant have_exact_rooms(hosts, fleet, placement)
-    invariant are_seated(hosts, seats, placement[..machine])
-    invariant every state in hosts { not state.is_closed }
-
     seats.push(hosts[host].residents.size)
     hosts[host].residents.push(machine)
   }
@@ -196,7 +193,6 @@ pub fn Board.move(edit self, machine: Int, to: Int) {
   claim @placement == (old @placement).with_item_at(machine, to)
 
   move = Move { machine, from: @placement[machine], to }
-  proof one_more_move(@fleet, @start, @moves, move)
   @moves.push(move)
   relocate(edit @hosts, edit @seats, edit @placement, @fleet, move)
 }
@@ -339,10 +335,6 @@ pub fn Board.best_host(self, machine: Int) -> Int? {
   is_barred = @barred_hosts(machine)
   var best: Int? = none, best_fit = Fit { tier: :nowhere, rise: 0.0, room_left: 0.0 }
   for host, state in @hosts {
-    invariant if best is some(found) {
-      @is_open(found) and may_go(@fleet, @placement, machine, found)
-    }
-
     invariant if best is none {
       best_fit.tier is :nowhere and every tried in 0..host {
         not (@is_open(tried) and may_go(@fleet, @placement, machine, tried))

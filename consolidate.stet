@@ -14,13 +14,8 @@ pub fn empty_hosts(edit board: Board, budget: Int, depth: Int) {
 
   var candidates = List<Int>()
   for host in 0..board.hosts.size {
-    invariant board.extends(old board, 0)
     invariant every candidate in candidates {
       holds_no_pinned(board, candidate) and board.placement.has(candidate)
-    }
-
-    invariant every done in 0..host {
-      if board.is_open(done) { board.placement.has(done) }
     }
 
     residents = board.hosts[host].residents
@@ -39,8 +34,6 @@ pub fn empty_hosts(edit board: Board, budget: Int, depth: Int) {
 
   var failures = 0
   for host in candidates {
-    invariant board.extends(old board, budget)
-    invariant consolidates(old board, board)
     invariant every each in 0..board.hosts.size {
       if board.is_open(each) { (old board.placement).has(each) }
     }
@@ -52,7 +45,6 @@ pub fn empty_hosts(edit board: Board, budget: Int, depth: Int) {
 
   for host in 0..board.hosts.size {
     invariant board.extends(old board, budget) and every done in 0..host { board.is_open(done) }
-    invariant consolidates(old board, board)
 
     board.set_closed(host, false)
   }

@@ -57,9 +57,6 @@ fn shed(edit board: Board, take excess: Excess, reach: Reach) -> Bool {
 
   start = board.moves.size
   while cover.can_cover(excess.needs, excess.offers) {
-    invariant board.is_set_up_like(old board) and board.moves == old board.moves
-    invariant excess.spares_pinned(board.fleet)
-
     leaving = cover.choose(excess.needs, excess.offers)
     if leaving.size > reach.limit - start { break }
 
@@ -130,10 +127,7 @@ pub fn send_all_away(edit board: Board, machines: [Int], reach: Reach) -> Bool {
     every machine in machines { has_left(board, machine) }
   }
 
-  for at, machine in machines {
-    invariant board.continues(old board, reach.limit)
-    invariant every done in machines[..at] { has_left(board, done) }
-
+  for machine in machines {
     if not send_away(edit board, machine, reach) { return false }
   }
 

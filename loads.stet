@@ -95,7 +95,7 @@ pub fn shift(edit loads: Loads, fleet: Fleet, placement: [Int], move: Move, reso
   }
 }
 
-pub proof fn load_after_move(
+proof fn load_after_move(
   fleet: Fleet,
   placement: [Int],
   move: Move,

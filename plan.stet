@@ -194,7 +194,4 @@ pub proof fn one_more_move(fleet: Fleet, start: [Int], moves: [Move], move: Move
   claim after_moves(start, moves + [move]) == after_move(after_moves(start, moves), move)
   claim is_workable(fleet, start, moves + [move])
     == (is_workable(fleet, start, moves) and is_allowed(fleet, after_moves(start, moves), move))
-
-  prove every i in 0..moves.size + 1 { (moves + [move])[..i] == moves[..i] }
-  prove (moves + [move])[moves.size] == move
 }

@@ -55,9 +55,6 @@ pub fn clear_hosts(edit board: Board, budget: Int) {
 
   while board.moves.size < budget and jobs.pop(is_sooner) is some(job) {
     invariant board.continues(old board, budget)
-    invariant if (old board).is_calm() {
-      jobs.items().is_empty() and board.moves == old board.moves
-    }
 
     if not attempt(edit board, job, budget) and job.detours <= max_counted_detours {
       jobs.push(Job { ..job, detours: job.detours + 1 }, is_sooner)
@@ -72,8 +69,6 @@ fn attempt(edit board: Board, job: Job, budget: Int) -> Bool {
   is_counted = job.detours <= max_counted_detours
   limit = if is_counted { min(board.moves.size + job.fewest + job.detours, budget) } else { budget }
   for depth in 0..=min(job.detours, max_depth) {
-    invariant board.continues(old board, budget)
-
     reach = Reach.of(board, limit, depth) else break
     if evict.clear(edit board, job.host, reach) { return true }
   }
@@ -106,15 +101,11 @@ pub fn ease_hosts(edit board: Board, budget: Int) {
 
   overloaded.sort_by(((severity, _)) => -severity)
   for depth in 0..2 {
-    invariant board.continues(old board, budget)
-
     invariant if depth > 0
         and old board.moves.size == board.moves.size
         and board.moves.size < budget {
       no_move_helps(fleet, placement)
     }
-
-    invariant if overloaded.is_empty() { board.moves == old board.moves }
 
     for at, (_, host) in overloaded {
       invariant board.continues(old board, budget)
@@ -122,8 +113,6 @@ pub fn ease_hosts(edit board: Board, budget: Int) {
         (depth == 0 or no_move_helps(fleet, placement))
           and every done in overloaded[..at] { no_move_relieves(fleet, placement, done.1) }
       }
-
-      invariant if overloaded.is_empty() { board.moves == old board.moves }
 
       reach = Reach.of(board, budget, depth) else return
       board.set_closed(host, true)

@@ -38,8 +38,6 @@ pub fn propose(fleet: Fleet, placement: [Int], budget: Int, goal: Goal = :reliev
   for _ in 0..min(retry_allowance / size, max_retries) {
     invariant board.fleet == fleet and board.start == placement and board.is_all_open()
     invariant is_workable(fleet, placement, best) and best.size <= budget
-    invariant best.size == budget or no_move_helps(fleet, after_moves(placement, best))
-    invariant respects_calm(fleet, placement, best, goal)
 
     if board.dead_ends >= stamina { break }
     board.start_over(edit rng)
@@ -71,7 +69,6 @@ fn search(edit board: Board, budget: Int, goal: Goal, edit later_dead_ends: Int)
   claim board.is_set_up_like(old board) and is_finished(board, budget)
   claim respects_calm(board.fleet, board.start, board.moves, goal)
 
-  proof stays_calm(board)
   relieve(edit board, budget)
   if goal is :relieve { return }
 
@@ -110,7 +107,6 @@ fn gather(edit board: Board, budget: Int) {
   claim respects_calm(board.fleet, board.start, board.moves, :consolidate)
 
   while board.moves.size < budget {
-    invariant board.is_set_up_like(old board) and is_finished(board, budget)
     invariant respects_calm(board.fleet, board.start, board.moves, :consolidate)
 
     before = board.moves.size

@@ -33,7 +33,6 @@ pub fn shorten(fleet: Fleet, start: [Int], moves: [Move]) -> List<Move> {
     }
 
     spec before = kept
-    prove is_allowed(fleet, after_slots(start, kept, at), move)
     proof append(fleet, start, kept, move)
     var from = move.from, position = at
     kept.push(none)

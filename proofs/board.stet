@@ -48,10 +48,7 @@ proof fn stays_well_formed(fleet: Fleet, start: [Int], moves: [Move]) {
   decreases moves.size
   claim is_well_formed(fleet, after_moves(start, moves))
 
-  if moves.last() is some(last) {
-    one_more_move(fleet, start, moves[..moves.size - 1], last)
-    stays_well_formed(fleet, start, moves[..moves.size - 1])
-  }
+  if moves.last() is some(last) { stays_well_formed(fleet, start, moves[..moves.size - 1]) }
 }
 
 proof fn loads_after_move(fleet: Fleet, placement: [Int], move: Move) {
@@ -65,8 +62,6 @@ proof fn loads_after_move(fleet: Fleet, placement: [Int], move: Move) {
             - (if host == move.from { plan.use_of(fleet, move.machine, hour, resource) } else { 0 })
       }
     }
-  } by {
-    load_after_move(fleet, placement, move, host, hour, resource)
   }
 }
 

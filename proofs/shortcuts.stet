@@ -56,8 +56,6 @@ proof fn append(fleet: Fleet, start: [Int], slots: [Move?], move: Move) {
   require are_allowed(fleet, start, slots),
     is_allowed(fleet, after_slots(start, slots, slots.size), move)
   claim stands_for(fleet, start, slots, move, slots + [some(move)])
-
-  same_beginning(start, slots, slots + [some(move)], slots.size)
 }
 
 // Between its two moves, the machine now waits at its destination if it goes early, and otherwise
@@ -86,7 +84,6 @@ proof fn join(
 
   spec waits_at = if is_early { second.to } else { first.from }
   prove is_allowed(fleet, after_slots(start, slots, earlier), first)
-  same_beginning(start, slots, next, earlier)
   one_machine_differs(start, slots, next, earlier, second.machine, waits_at, slots.size)
   if is_early { only_fills(fleet, start, slots, earlier + 1, second.to) }
   prove every at, slot in next {
@@ -95,16 +92,13 @@ proof fn join(
     spec move = slot else first
     spec now = after_slots(start, next, at)
     if at == earlier or at == slots.size {
-      prove if at == earlier {
-        after_slots(start, slots, earlier + 1) == after_move(now, first)
-      }
-
       fewer_machines_weigh_less(fleet, after_move(now, move), after_move(last, second), move.to)
     } else if at > earlier {
       spec was = after_slots(start, slots, at)
       prove is_allowed(fleet, was, move)
         and after_slots(start, slots, at + 1) == after_move(was, move)
       if move.to == waits_at {
+        // This newcomer was still there when the second move was allowed, so the two can share.
         prove last[move.machine] == second.to
         prove not must_stay_apart(fleet, second.machine, move.machine)
         fewer_machines_weigh_less(fleet, after_move(now, move), after_move(last, second), move.to)
@@ -113,14 +107,6 @@ proof fn join(
       }
     }
   }
-}
-
-proof fn same_beginning(start: [Int], a: [Move?], b: [Move?], count: Int) {
-  require 0 <= count <= min(a.size, b.size), every at in 0..count { a[at] == b[at] }
-  decreases count
-  claim every at in 0..count + 1 { after_slots(start, a, at) == after_slots(start, b, at) }
-
-  if count > 0 { same_beginning(start, a, b, count - 1) }
 }
 
 proof fn one_machine_differs(
@@ -195,10 +181,5 @@ proof fn close_gaps(fleet: Fleet, start: [Int], slots: [Move?], count: Int) {
   claim is_workable(fleet, start, moves)
   claim after_moves(start, moves) == after_slots(start, slots, count)
 
-  if count > 0 {
-    close_gaps(fleet, start, slots, count - 1)
-    if slots[count - 1] is some(last) {
-      plan.one_more_move(fleet, start, slots[..count - 1].filter_map(move => move), last)
-    }
-  }
+  if count > 0 { close_gaps(fleet, start, slots, count - 1) }
 }
