@@ -41,6 +41,17 @@ test "an overload that can't be ended is lessened, by the machines that add to i
   expect propose(fleet, [0, 0, 0], 9) == [move(2, 0, 1)]
 }
 
+test "of overloads that can't be ended, the worst is lessened first" {
+  machines = [pinned([11]), using([2]), pinned([19]), using([2])]
+  fleet = Fleet { machines, hosts: hosts_of([10, 10, 10]) }
+  expect propose(fleet, [0, 0, 1, 1], 1) == [move(3, 1, 2)]
+}
+
+test "room is made in order to lessen an overload that can't be ended" {
+  fleet = Fleet { machines: [pinned([11]), using([7]), using([4])], hosts: hosts_of([10, 10, 4]) }
+  expect propose(fleet, [0, 0, 1], 9) == [move(2, 1, 2), move(1, 0, 1)]
+}
+
 test "a host that has been cleared takes a machine in its valley" {
   machines = [pinned([6, 0]), using([6, 0]), pinned([0, 6]), using([0, 8])]
   fleet = Fleet { machines, hosts: hosts_of([10, 10, 6]) }
@@ -102,6 +113,12 @@ test "no move is spent on a host that can't be wholly emptied" {
   expect propose(fleet, [0, 0, 1, 1], 1, :consolidate).is_empty()
   fleet.apart = [[1, 2]]
   expect propose(fleet, [0, 0, 1, 1], 9, :consolidate).is_empty()
+}
+
+test "a host that stays in use may give up a machine, so that another host can be emptied" {
+  machines = [using([7]), pinned([3]), using([4]), pinned([6])]
+  fleet = Fleet { machines, hosts: hosts_of([10, 10, 10, 10]) }
+  expect propose(fleet, [0, 1, 1, 2], 9, :consolidate) == [move(2, 1, 2), move(0, 0, 1)]
 }
 
 test "overloads get the budget before consolidation does" {
