@@ -10,6 +10,8 @@
   says that they're never brought together, so no move is spent on parting them.
 - **Should hosts be emptied?** The spec regrets wasted hosts, but asks for few moves. So the caller
   chooses, and by default a fleet with no overload is left alone.
+- **May consolidation disturb a host that it doesn't empty?** Taken as yes, since that frees more hosts:
+  such a host may give up machines to make room for another. The stricter reading would move fewer.
 
 ## Rules that must always hold
 1. No move overloads its destination in any hour, even partway through the list.
@@ -33,4 +35,7 @@
 - A machine goes to the host whose peaks it raises least, and to an empty host only as a last resort,
   unless another choice gives a better plan.
 - Consolidation empties a host wholly or leaves it alone, and never starts using an empty one.
+  A host that stays in use may still take machines, and give some up to make room for them. Relieving
+  an overload may start using an empty host, and consolidation may then add to it.
+- Asking for consolidation never leaves more hosts overloaded than not asking would.
 - The same request always gets the same plan. The search's effort is bounded by counts, not by time.

@@ -48,8 +48,9 @@ fmt.Printf("%+v %v\n", plan, placement)
   number of hours, as long as all cover the same.
 - `Budget: 0` only reports overloads. `Consolidate: true` spends what's left of the budget on
   emptying hosts. A host with no capacity is drained of every machine that has load and can leave.
-- A malformed request gives `ErrInvalid`. Running out of memory, or a bug, gives `ErrStopped`. Either
-  way the placement is left as it was.
+- A malformed request gives `ErrInvalid`. If the library runs out of memory or meets a bug, you get
+  `ErrStopped`. Either way the placement is left as it was. If Go itself runs out of memory, that ends
+  the process as usual.
 
 ## What's proved, and what's tested
 These are proved of every plan that the Stet library returns:
@@ -58,19 +59,31 @@ These are proved of every plan that the Stet library returns:
 - Pinned machines stay put, and machines marked to stay apart are never brought together.
 - There are no more moves than the budget, and they lead exactly to the rewritten placement.
 - Every remaining overload is listed once, with its exact load, and nothing else is.
+- Either the budget is used up, or no single allowed move would lessen an overload that remains.
+- A fleet with no overload is left alone, unless you ask for consolidation. If you do, nothing in such
+  a fleet goes to a host that was empty, and a plan with any moves empties at least one host.
 
-It's also proved that a request is refused just when it's malformed, and then nothing is changed.
+It's also proved that:
+- A request is refused just when it's malformed, and then nothing is changed.
+- The search only proposes moves that keep the rules, and joining two moves keeps them too. Each plan is
+  still counted and replayed before it's returned, but those checks are proved to pass.
+- In any fleet, an attempt to empty a host either empties it or is wholly taken back, and sends nothing
+  to a host that was empty when that round of consolidation began.
 
-The rules about moves hold because they're **checked on every call**. The search isn't proved. Its
-moves are counted and replayed, by a check that's proved to accept exactly the lists that keep the
-rules, and a bad list would give `ErrStopped`. No test has produced one.
-
-These are only tested:
-- **That the search ends, finds a plan, and finds a short one.** It's a heuristic, so an overload in
-  the report may have been avoidable. Of 940 crowded fleets of eight machines that an exhaustive
+The proofs are about calls that return, and stop at the Stet library's edge. These are only tested:
+- **That the search ends, and doesn't panic.** Plans are compared with a plain model on drawn fleets of
+  up to 400 machines, 70 hosts and 50 hours.
+- **That the plan is a good one:** that it clears what takes several moves to clear, uses few moves,
+  empties many hosts, and follows the preferences in NOTES.md. The search is a heuristic, so an overload
+  in the report may have been avoidable. Of 940 crowded fleets of eight machines that an exhaustive
   search can clear, it clears 896, and 880 by the fewest moves possible.
+- **That consolidation** takes a machine from a host that stays in use only to make room for another,
+  and never leaves more hosts overloaded than a plan without it.
 - **The Go package,** which converts the arguments and the result. Its tests carry out plans for up to
-  100,000 machines, and check each rule with their own sums.
+  100,000 machines, and for loads past 2^32. They check the moves and the report with their own sums,
+  and that callers at the same time get the same plan.
+- **That `ErrStopped` leaves the placement as it was.** The tests have the library run out of memory
+  at many points of a call, and link a stand-in that spoils the placement and then panics.
 
 ## Speed
 These are the demo's fleets, with an unlimited budget, on one core of a server. Fill is the share of
@@ -94,4 +107,6 @@ all processors in use in the busiest hour. A call can't be canceled.
 | search.stet, relief.stet, consolidate.stet | Which hosts the search works on, and in what order |
 | evict.stet, excess.stet, cover.stet, shortcuts.stet | Which machines move, and how room is made |
 | board.stet, room.stet | The search's working state, and where a machine fits best |
+| proofs/ | Lemmas for board.stet and shortcuts.stet, and proofs that `stet prove` saved |
 | hosts/go | The Go package, its tests and the demo |
+| hosts/buggy.stet | A library that panics, for test/buggy.sh |
