@@ -266,3 +266,14 @@ test "consolidation's dead ends don't cost the retry that clears one more host" 
   (fleet, start) = model.varied_fleet(479, 49)
   expect overloaded_after(fleet, start, each(Goal.all)) == 5
 }
+
+test "hosts that can't be emptied don't keep the others from being emptied" {
+  // Each of the first 50 hosts is filled by one machine, which no other host could hold.
+  fleet = Fleet {
+    machines: List.filled(50, using([99])) + List.filled(4, using([1])),
+    hosts: hosts_of(List.filled(50, u32(99)) + [10, 10]),
+  }
+
+  start = List.filled_by(50, host => host) + [50, 50, 51, 51]
+  expect propose(fleet, start, 9, :consolidate) == [move(50, 50, 51), move(51, 50, 51)]
+}
