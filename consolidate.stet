@@ -2,20 +2,32 @@
 
 import ./board { Board }
 import ./evict { Reach }
-import ./plan { frees_a_host, is_pinned }
+import ./fleet { Fleet }
+import ./plan { frees_a_host, is_alone, is_pinned, may_go, no_move_frees_a_host }
 
 // Later hosts are fuller, so after this many failures in a row they aren't worth trying.
 const max_failures = 50
 
 // Tries the hosts with the fewest machines first. Each is emptied wholly or left as it is.
 pub fn empty_hosts(edit board: Board, budget: Int, depth: Int) {
+  proved require board.is_all_open()
   claim board.extends(old board, budget) and board.is_all_open()
   claim consolidates(old board, board)
+  claim if depth == 0 and board.moves.size == old board.moves.size and board.moves.size < budget {
+    no_move_frees_a_host(board.fleet, board.placement)
+  }
 
+  spec fleet = board.fleet
+  spec placement = board.placement
   var candidates = List<Int>()
   for host in 0..board.hosts.size {
     invariant every candidate in candidates {
       holds_no_pinned(board, candidate) and board.placement.has(candidate)
+    }
+
+    invariant every each in placement { board.is_open(each) }
+    invariant every done in 0..host {
+      takes_more_than_a_move(fleet, placement, done) or candidates.has(done)
     }
 
     residents = board.hosts[host].residents
@@ -33,7 +45,12 @@ pub fn empty_hosts(edit board: Board, budget: Int, depth: Int) {
   })
 
   var failures = 0
-  for host in candidates {
+  for at, host in candidates {
+    invariant if board.moves.size == old board.moves.size and board.moves.size < budget {
+      (every each in placement { board.is_open(each) })
+        and every done in candidates[..at] { takes_more_than_a_move(fleet, placement, done) }
+    }
+
     invariant every each in 0..board.hosts.size {
       if board.is_open(each) { (old board.placement).has(each) }
     }
@@ -43,7 +60,15 @@ pub fn empty_hosts(edit board: Board, budget: Int, depth: Int) {
     if failures == max_failures { break }
   }
 
+  prove if depth == 0 and board.moves.size == old board.moves.size and board.moves.size < budget {
+    (every host in placement { takes_more_than_a_move(fleet, placement, host) })
+      and no_move_frees_a_host(fleet, placement)
+  }
+
+  spec moves = board.moves
+
   for host in 0..board.hosts.size {
+    invariant board.moves == moves
     invariant board.extends(old board, budget) and every done in 0..host { board.is_open(done) }
 
     board.set_closed(host, false)
@@ -56,6 +81,22 @@ spec fn consolidates(before: Board, after: Board) -> Bool {
     and (after.moves == before.moves or frees_a_host(before.placement, after.placement))
 }
 
+// If the host holds just one machine, that has no place on any open host.
+spec fn is_last_machine_stuck(board: Board, host: Int) -> Bool {
+  every machine, home in board.placement {
+    if home == host and is_alone(board.placement, machine) { board.has_no_place_for(machine) }
+  }
+}
+
+// If the host holds just one machine, that can't go to any other host in use.
+spec fn takes_more_than_a_move(fleet: Fleet, placement: [Int], host: Int) -> Bool {
+  every machine, home in placement {
+    if home == host and is_alone(placement, machine) {
+      every to in placement { not may_go(fleet, placement, machine, to) }
+    }
+  }
+}
+
 spec fn holds_no_pinned(board: Board, host: Int) -> Bool {
   every machine, home in board.start { home != host or not is_pinned(board.fleet, machine) }
 }
@@ -65,6 +106,8 @@ fn try_to_empty(edit board: Board, host: Int, reach: Reach) -> Bool {
   proved require holds_no_pinned(board, host)
   claim board.extends(old board, reach.limit)
   claim if result { not board.placement.has(host) } else { board.moves == old board.moves }
+
+  claim if not result and board.moves.size < reach.limit { is_last_machine_stuck(old board, host) }
 
   // Other closed hosts stay closed, and get nothing.
   claim every other in 0..board.hosts.size {

@@ -127,7 +127,13 @@ pub fn send_all_away(edit board: Board, machines: [Int], reach: Reach) -> Bool {
     every machine in machines { has_left(board, machine) }
   }
 
-  for machine in machines {
+  claim if not result and machines.size == 1 and old board.moves.size < reach.limit {
+    (old board).has_no_place_for(machines[0])
+  }
+
+  for at, machine in machines {
+    invariant if at == 0 { board.moves == old board.moves }
+
     if not send_away(edit board, machine, reach) { return false }
   }
 

@@ -90,6 +90,28 @@ pub fn helpful_move(fleet: Fleet, placement: [Int]) -> Move? {
   none
 }
 
+// Two hosts in use, of which the second could take all of the first's machines, if there are any.
+pub fn mergeable_hosts(fleet: Fleet, placement: [Int]) -> (Int, Int)? {
+  used = Set.of(placement)
+  for from in used {
+    for to in used {
+      if can_merge(fleet, placement, from, to) { return (from, to) }
+    }
+  }
+
+  none
+}
+
+fn can_merge(fleet: Fleet, start: [Int], from: Int, to: Int) -> Bool {
+  var placement = copy start
+  for machine, host in start {
+    if host != from { continue }
+    placement = moved(fleet, placement, Move { machine, from, to }) else return false
+  }
+
+  true
+}
+
 // A crowded fleet and a placement of it. Small numbers make ties and exact fits common.
 pub fn random_fleet(seed: u64, machine_count: Int, host_count: Int) -> (Fleet, List<Int>) {
   var rng = random.new(seed), fleet = Fleet { machines: [], hosts: [] }, placement = List<Int>()

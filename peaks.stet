@@ -5,7 +5,7 @@ import ./harm { does_no_harm, workable_moves_do_no_harm }
 import ./loads { find_overloads }
 import ./plan {
   Goal, Plan, after_moves, has_no_overload, is_exact_report, is_workable, no_move_helps,
-  only_consolidates,
+  no_move_frees_a_host, only_consolidates,
 }
 import ./replay { replay }
 import ./search
@@ -24,6 +24,11 @@ export fn rebalance(fleet: Fleet, edit placement: [Int], budget: Int, goal: Goal
   // It doesn't give up while it has budget left, and one more move would lessen an overload.
   claim if succeeds {
     result.moves.size == budget or no_move_helps(fleet, placement)
+  }
+
+  // Nor does consolidation, while one more move would free a host.
+  claim if succeeds and goal is :consolidate {
+    result.moves.size == budget or no_move_frees_a_host(fleet, placement)
   }
 
   // A fleet with no overload is left alone, except to empty hosts if the caller asks for that.

@@ -186,6 +186,21 @@ pub spec fn only_consolidates(start: [Int], moves: [Move]) -> Bool {
     and (moves.is_empty() or frees_a_host(start, after_moves(start, moves)))
 }
 
+// The machine has its host to itself.
+pub spec fn is_alone(placement: [Int], machine: Int) -> Bool {
+  0 <= machine < placement.size
+    and every other, host in placement { other == machine or host != placement[machine] }
+}
+
+// No host's last machine may go to another host that's in use.
+pub spec fn no_move_frees_a_host(fleet: Fleet, placement: [Int]) -> Bool {
+  every machine in 0..placement.size {
+    if is_alone(placement, machine) {
+      every to in placement { not may_go(fleet, placement, machine, to) }
+    }
+  }
+}
+
 pub spec fn goes_to(moves: [Move], host: Int) -> Bool {
   any move in moves { move.to == host }
 }

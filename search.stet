@@ -6,7 +6,8 @@ import ./consolidate
 import ./evict { stamina }
 import ./fleet { Fleet, is_well_formed }
 import ./plan {
-  Goal, Move, after_moves, has_no_overload, is_workable, no_move_helps, only_consolidates,
+  Goal, Move, after_moves, has_no_overload, is_workable, no_move_frees_a_host, no_move_helps,
+  only_consolidates,
 }
 import ./relief
 
@@ -23,6 +24,7 @@ pub fn propose(fleet: Fleet, placement: [Int], budget: Int, goal: Goal = :reliev
   proved require is_well_formed(fleet, placement), budget >= 0
   claim is_workable(fleet, placement, result) and result.size <= budget
   claim result.size == budget or no_move_helps(fleet, after_moves(placement, result))
+  claim if goal is :consolidate { is_gathered(fleet, placement, result, budget) }
   claim respects_calm(fleet, placement, result, goal)
 
   if fleet.machines.is_empty() or budget == 0 { return [] }
@@ -55,6 +57,11 @@ spec fn is_finished(board: Board, budget: Int) -> Bool {
     or (board.moves.size < budget and no_move_helps(board.fleet, board.placement))
 }
 
+// The budget is just used up, or else no move would free a host.
+spec fn is_gathered(fleet: Fleet, start: [Int], moves: [Move], budget: Int) -> Bool {
+  moves.size == budget or no_move_frees_a_host(fleet, after_moves(start, moves))
+}
+
 // A fleet with no overload gets no moves, except to empty hosts if that's the goal.
 spec fn respects_calm(fleet: Fleet, start: [Int], moves: [Move], goal: Goal) -> Bool {
   not has_no_overload(fleet, start)
@@ -67,6 +74,7 @@ spec fn respects_calm(fleet: Fleet, start: [Int], moves: [Move], goal: Goal) -> 
 fn search(edit board: Board, budget: Int, goal: Goal, edit later_dead_ends: Int) {
   proved require board.is_all_open(), board.moves.is_empty(), budget >= 0
   claim board.is_set_up_like(old board) and is_finished(board, budget)
+  claim if goal is :consolidate { is_gathered(board.fleet, board.start, board.moves, budget) }
   claim respects_calm(board.fleet, board.start, board.moves, goal)
 
   relieve(edit board, budget)
@@ -104,6 +112,7 @@ fn gather(edit board: Board, budget: Int) {
     is_finished(board, budget),
     respects_calm(board.fleet, board.start, board.moves, :consolidate)
   claim board.is_set_up_like(old board) and is_finished(board, budget)
+  claim is_gathered(board.fleet, board.start, board.moves, budget)
   claim respects_calm(board.fleet, board.start, board.moves, :consolidate)
 
   while board.moves.size < budget {

@@ -1,4 +1,4 @@
-import ./fleet { Machine }
+import ./fleet { Host, Machine }
 import ./model
 import ./samples { hosts_of, move, pinned, using }
 
@@ -276,4 +276,23 @@ test "hosts that can't be emptied don't keep the others from being emptied" {
 
   start = List.filled_by(50, host => host) + [50, 50, 51, 51]
   expect propose(fleet, start, 9, :consolidate) == [move(50, 50, 51), move(51, 50, 51)]
+}
+
+test "consolidation leaves no host that another could take over, however many can't be emptied" (
+  seed: u64,
+  dedicated: u8,
+) {
+  set_time_limit(120s)
+  (roomy, placement) = model.random_fleet(seed, 10, 6)
+  var fleet = roomy, start = placement
+
+  // Each of these hosts is filled by one machine, which no other host could hold.
+  for _ in 0..dedicated % 120 {
+    start.push(fleet.hosts.size)
+    fleet.hosts.push(Host { cpu: 99, memory: 0 })
+    fleet.machines.push(using(List.filled(fleet.hours(), u32(99))))
+  }
+
+  end = model.carried_out(fleet, start, propose(fleet, start, Int.max_value(), :consolidate))
+  expect model.mergeable_hosts(fleet, end) is none
 }
