@@ -5,9 +5,6 @@ import ./evict { Reach }
 import ./fleet { Fleet }
 import ./plan { frees_a_host, is_alone, is_pinned, may_go, no_move_frees_a_host }
 
-// Later hosts are fuller, so after this many failures in a row they aren't worth trying.
-const max_failures = 50
-
 // Tries the hosts with the fewest machines first. Each is emptied wholly or left as it is.
 pub fn empty_hosts(edit board: Board, budget: Int, depth: Int) {
   proved require board.is_all_open()
@@ -44,7 +41,6 @@ pub fn empty_hosts(edit board: Board, budget: Int, depth: Int) {
     (residents.size, residents.sum(machine => board.bulk(machine)))
   })
 
-  var failures = 0
   for at, host in candidates {
     invariant if board.moves.size == old board.moves.size and board.moves.size < budget {
       (every each in placement { board.is_open(each) })
@@ -56,8 +52,7 @@ pub fn empty_hosts(edit board: Board, budget: Int, depth: Int) {
     }
 
     reach = Reach.of(board, budget, depth) else break
-    failures = if try_to_empty(edit board, host, reach) { 0 } else { failures + 1 }
-    if failures == max_failures { break }
+    _ = try_to_empty(edit board, host, reach)
   }
 
   prove if depth == 0 and board.moves.size == old board.moves.size and board.moves.size < budget {
