@@ -296,3 +296,19 @@ test "consolidation leaves no host that another could take over, however many ca
   end = model.carried_out(fleet, start, propose(fleet, start, Int.max_value(), :consolidate))
   expect model.mergeable_hosts(fleet, end) is none
 }
+
+test "hosts whose pinned machines keep a machine out don't hide one where room can be made" {
+  // Machine 1 seems nearer to fitting on each of the last 12 hosts than on host 1, but a pinned
+  // machine there is either too large or its rival.
+  is_rival = each(false, true)
+  var fleet = Fleet { machines: [pinned([7]), using([7]), using([5])], hosts: hosts_of([10, 10]) }
+  var start: List<Int> = [0, 0, 1]
+  for host in 2..14 {
+    if is_rival { fleet.apart.push([1, start.size]) }
+    fleet.machines.push(pinned([if is_rival { 1 } else { 4 }]))
+    fleet.hosts.push(fleet.hosts[0])
+    start.push(host)
+  }
+
+  expect propose(fleet, start, 9) == [move(2, 1, 2), move(1, 0, 1)]
+}
