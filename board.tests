@@ -94,3 +94,21 @@ test "a machine goes where the peaks rise least, and to an empty host only if no
     }
   }
 }
+
+test "room is sought on just those hosts that could take a machine if all others that may left" {
+  for seed in 0..40 {
+    (fleet, start) = model.varied_fleet(u64(seed), 50 + seed)
+    board = Board.new(fleet, start)
+    for machine, from in start.first_items(10) {
+      if fleet.machines[machine].is_pinned { continue }
+      cleared = List.filled_by(start.size, other => {
+        if other == machine or fleet.machines[other].is_pinned { start[other] } else { -1 }
+      })
+
+      expected = List
+        .filled_by(fleet.hosts.size, host => host)
+        .filter(to => model.moved(fleet, cleared, Move { machine, from, to }) is not none)
+      expect board.nearest_hosts(machine, fleet.hosts.size).sorted() == expected
+    }
+  }
+}

@@ -312,3 +312,39 @@ test "hosts whose pinned machines keep a machine out don't hide one where room c
 
   expect propose(fleet, start, 9) == [move(2, 1, 2), move(1, 0, 1)]
 }
+
+// Adds a host with a pinned machine that keeps all others out, by its load or else as their rival.
+fn add_blocked_host(edit fleet: Fleet, edit placement: List<Int>, edit rng: random.Rng) {
+  (host, blocker) = (fleet.hosts.size, fleet.machines.size)
+  fleet.hosts.push(Host { cpu: 20, memory: 20 })
+  fleet.machines.push(Machine {
+    cpu: List.filled_by(fleet.hours(), _ => u32(12 + rng.below(9))),
+    memory: List.filled_by(fleet.hours(), _ => u32(16 + rng.below(5))),
+    is_pinned: true,
+  })
+
+  placement.push(host)
+  for machine, from in placement {
+    if model.moved(fleet, placement, move(machine, from, host)) is not none {
+      fleet.apart.push([machine, blocker])
+    }
+  }
+}
+
+test "no host stays overloaded that two moves would clear, however many hosts are blocked" {
+  set_time_limit(120s)
+  for seed in 0..400 {
+    (small, placement) = model.random_fleet(u64(seed), 8, 4)
+    var fleet = copy small, start = placement, rng = random.new(u64(seed + 1))
+    for _ in 0..seed % 50 { add_blocked_host(edit fleet, edit start, edit rng) }
+
+    // The blocked hosts take no part, so only the small fleet has to be searched.
+    end = model.carried_out(fleet, start, propose(fleet, start, Int.max_value()))[..8].list()
+    overloaded = model.overloaded_hosts(small, end)
+    for next in model.neighbors(small, end) {
+      for last in model.neighbors(small, next) {
+        expect model.overloaded_hosts(small, last) == overloaded
+      }
+    }
+  }
+}
