@@ -6,6 +6,7 @@ import random
 import ./apart { Memberships, are_complete, list_memberships, meets_rival }
 import ./fleet { Fleet, Resource, is_well_formed }
 import ./harm
+import ./leeway { Leeway, list_leeways }
 import ./loads { sum_profiles }
 import ./plan {
   Move, after_move, after_moves, capacity_of, goes_to, is_overloaded, is_pinned, is_workable,
@@ -43,6 +44,7 @@ pub type Board {
   // How often the search has found no place for a machine. Taking moves back doesn't lower this.
   pub dead_ends: Int = 0,
   memberships: Memberships,
+  leeways: List<Leeway>,
   // Each machine's position among its host's residents.
   seats: List<Int>,
   // What each machine's bulk is multiplied by.
@@ -138,6 +140,7 @@ pub fn Board.new(fleet: Fleet, placement: [Int]) -> Board {
     cpu_weight: weight_of(fleet.hosts.sum(host => Int(host.cpu))),
     memory_weight: weight_of(fleet.hosts.sum(host => Int(host.memory))),
     memberships: list_memberships(fleet),
+    leeways: list_leeways(fleet, placement),
     seats,
     distortions: List.filled(placement.size, 1.0),
   }
@@ -380,21 +383,35 @@ inline fn Board.fit_that_beats(
   if fit.beats(best) { fit } else { none }
 }
 
-// Returns at most `count` open hosts that could hold the machine if others left, starting with
-// those that seem to lack the least room.
+// For each host, whether it holds a pinned machine that this one must stay apart from.
+fn Board.hosts_of_pinned_rivals(self, machine: Int) -> List<Bool> {
+  var has_rival = List.filled(@hosts.size, false)
+  for group in @memberships[machine] {
+    for other in @fleet.apart[group] {
+      if @fleet.machines[other].is_pinned { has_rival[@placement[other]] = true }
+    }
+  }
+
+  has_rival
+}
+
+// Returns at most `count` open hosts that could hold the machine if all but their pinned machines
+// left, starting with those that seem to lack the least room.
 pub fn Board.nearest_hosts(self, machine: Int, count: Int) -> List<Int> {
   claim every host in result { @is_open(host) }
 
   uses = @fleet.machines[machine]
   peaks = @peak_hours[machine]
+  has_pinned_rival = @hosts_of_pinned_rivals(machine)
   var nearest = List<(F64, Int)>()
   for host, state in @hosts {
     has = @fleet.hosts[host]
-    if state.is_closed or host == @placement[machine] { continue }
+    if state.is_closed or host == @placement[machine] or has_pinned_rival[host] { continue }
     if uses.cpu[peaks.cpu] > has.cpu or uses.memory[peaks.memory] > has.memory { continue }
 
     lack = @weigh(state.cpu.lack(uses.cpu, peaks.cpu), state.memory.lack(uses.memory, peaks.memory))
     if nearest.size == count and lack >= nearest[count - 1].0 { continue }
+    if not @leeways[host].holds(uses) { continue }
     nearest.insert(nearest.partition_point(each => each.0 <= lack), (lack, host))
     nearest.truncate(count)
   }
