@@ -348,3 +348,16 @@ test "no host stays overloaded that two moves would clear, however many hosts ar
     }
   }
 }
+
+test "one move clears a host, though a crowd of its other machines can't leave" {
+  // Any one machine's leaving would clear host 0, but only the largest may go to host 1. Host 2 is
+  // worse off, and can't be cleared.
+  var fleet = Fleet {
+    machines: [using([20]), pinned([1]), pinned([50]), using([5])],
+    hosts: hosts_of([10_015, 100, 10]),
+  }
+
+  fleet.machines.grow_by(1_000, using([10]))
+  fleet.apart = List.filled_by(1_000, at => [1, 4 + at].list())
+  expect propose(fleet, [0, 1, 2, 2].list() + List.filled(1_000, 0), 1) == [move(0, 0, 1)]
+}
