@@ -361,3 +361,54 @@ test "one move clears a host, though a crowd of its other machines can't leave" 
   fleet.apart = List.filled_by(1_000, at => [1, 4 + at].list())
   expect propose(fleet, [0, 1, 2, 2].list() + List.filled(1_000, 0), 1) == [move(0, 0, 1)]
 }
+
+// Enlarges each overloaded host, and fills the new room with machines that a rival on every host
+// holds in place. Each uses just the most that its host lacks, so it looks like the best one to
+// move.
+fn add_stuck_crowds(edit fleet: Fleet, edit placement: List<Int>, size: Size) {
+  overloads = model.overloads_of(fleet, placement)
+  idle = using(List.filled(fleet.hours(), u32(0)))
+  first = fleet.machines.size
+  for host in 0..fleet.hosts.size {
+    var added = Host { cpu: 0, memory: 0 }
+    for each in overloads.filter(each => each.host == host) {
+      edit amount = if each.resource is :cpu { added.cpu } else { added.memory }
+      amount = max(amount, u32(each.load - each.capacity))
+    }
+
+    member = Machine {
+      cpu: List.filled(fleet.hours(), added.cpu),
+      memory: List.filled(fleet.hours(), added.memory),
+    }
+
+    count = if member == idle { 0 } else { size }
+    fleet.hosts[host].cpu += u32(count) * added.cpu
+    fleet.hosts[host].memory += u32(count) * added.memory
+    fleet.machines.push(Machine { ..idle, is_pinned: true })
+    fleet.machines.grow_by(count, member)
+    placement.grow_by(1 + count, host)
+  }
+
+  fleet.apart.push(List.filled_by(fleet.machines.size - first, at => first + at))
+}
+
+test "a budget of one move clears a host if any one move would, however many machines are stuck" {
+  set_time_limit(120s)
+  var cleared = 0
+  for seed in 0..40 {
+    (small, placement) = model.random_fleet(u64(seed), 12, 5)
+    before = model.overloaded_hosts(small, placement)
+    if model.neighbors(small, placement)
+        .all(next => model.overloaded_hosts(small, next) == before) {
+      continue
+    }
+
+    var fleet = copy small, start = copy placement
+    add_stuck_crowds(edit fleet, edit start, 20 * seed)
+    end = model.carried_out(fleet, start, propose(fleet, start, 1))
+    expect model.overloaded_hosts(fleet, end) == before - 1
+    cleared += 1
+  }
+
+  expect cleared > 20
+}
