@@ -44,7 +44,16 @@ pub fn clear(edit board: Board, host: Int, reach: Reach) -> Bool {
   claim board.continues(old board, reach.limit)
 
   board.set_closed(host, true)
-  is_clear = shed(edit board, Excess.of(board, host), reach)
+  var is_clear = shed(edit board, Excess.of(board, host), reach)
+
+  // On a crowded host, patience can run out before the machines that could leave have been tried.
+  if not is_clear and reach.depth == 0 and reach.is_spent(board) {
+    var excess = Excess.of(board, host)
+    excess.rule_out(excess.stuck_machines(board))
+    is_clear =
+      shed(edit board, excess, Reach { ..reach, max_dead_ends: board.dead_ends + patience })
+  }
+
   board.set_closed(host, false)
   is_clear
 }

@@ -108,6 +108,19 @@ pub fn Excess.total(self) -> F64 { @needs.sum(need => F64(need.amount) * need.we
 
 pub fn Excess.can_be_lessened(self) -> Bool { @offers.any(offer => offer.helps()) }
 
+// Those of the machines on offer that no open host has room for.
+pub fn Excess.stuck_machines(self, board: Board) -> Set<Int> {
+  proved require @spares_pinned(board.fleet)
+  claim every machine in result { board.has_no_place_for(machine) }
+
+  var stuck = Set<Int>()
+  for offer in @offers {
+    if board.best_host(offer.machine) is none { stuck.add(offer.machine) }
+  }
+
+  stuck
+}
+
 // Stops counting on machines that turned out to have nowhere to go.
 pub fn Excess.rule_out(edit self, stuck: Set<Int>) {
   claim every offer in @offers {

@@ -154,14 +154,7 @@ fn ease(edit board: Board, host: Int, reach: Reach) {
 
     // Finding the rest out one choice at a time would be quadratic on a host with many machines.
     if reach.is_spent(board) {
-      for offer in excess.offers {
-        invariant if old board.moves.size == board.moves.size {
-          are_stuck(old board, stuck) and overlooks_none(old board, host, excess, stuck)
-        }
-
-        if board.best_host(offer.machine) is none { stuck.add(offer.machine) }
-      }
-
+      stuck.add_all(excess.stuck_machines(board))
       excess.rule_out(stuck)
     }
   }
