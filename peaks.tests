@@ -30,6 +30,11 @@ fn expect_sound_plan(fleet: Fleet, start: [Int], budget: Int, goal: Goal) {
   expect plan.moves.size <= budget and placement == model.carried_out(fleet, start, plan.moves)
   expect plan.overloads == model.overloads_of(fleet, placement)
 
+  // Moves are only made for a gain, which is less overload or else a host that's freed.
+  is_eased = plan.overloads != model.overloads_of(fleet, start)
+  is_freed = goal is :consolidate and Set.of(placement).size < Set.of(start).size
+  expect plan.moves.is_empty() or is_eased or is_freed
+
   // The search doesn't stop while one more move would help.
   if plan.moves.size < budget { expect model.helpful_move(fleet, placement) is none }
 }
