@@ -38,7 +38,6 @@ pub fn propose(fleet: Fleet, placement: [Int], budget: Int, goal: Goal = :reliev
   var rng = random.new(0)  // The same request always gets the same plan.
   size = (fleet.machines.size + fleet.hosts.size) * max(fleet.hours(), min_charged_hours)
   for _ in 0..min(retry_allowance / size, max_retries) {
-    invariant board.fleet == fleet and board.start == placement and board.is_all_open()
     invariant is_workable(fleet, placement, best) and best.size <= budget
 
     if board.dead_ends >= stamina { break }

@@ -98,8 +98,10 @@ proof fn join(
       prove is_allowed(fleet, was, move)
         and after_slots(start, slots, at + 1) == after_move(was, move)
       if move.to == waits_at {
-        // This newcomer was still there when the second move was allowed, so the two can share.
+        // This newcomer was still there when the second move was allowed.
         prove last[move.machine] == second.to
+
+        // So the two can share a host.
         prove not must_stay_apart(fleet, second.machine, move.machine)
         fewer_machines_weigh_less(fleet, after_move(now, move), after_move(last, second), move.to)
       } else {
