@@ -12,6 +12,18 @@
   chooses, and by default a fleet with no overload is left alone.
 - **May consolidation disturb a host that it doesn't empty?** Taken as yes, since that frees more hosts:
   such a host may give up machines to make room for another. The stricter reading would move fewer.
+- **Does a capacity of 0 mean that a host is out of service?** Taken as no, since the spec has no such
+  state. A machine with no load in any hour fits there, so it may stay, or even be sent there while the
+  host still holds others. The alternative is a flag on a host that bars every arrival.
+- **How long may a call take?** The spec gives no limit, so there's no deadline and no way to cancel,
+  and some fleets take minutes (README.md, Speed). A deadline would make plans depend on the machine.
+- **How hard should the search try to make room?** It looks at the 12 likeliest hosts for each machine,
+  displaces machines two deep, and stops making room after 300,000 dead ends in a call. So 12 hosts whose
+  machines are all stuck, or some 2,000 hopeless hosts elsewhere, can hide a cure that takes two moves.
+  Higher limits would clear more hosts, and take longer.
+- **Is a rare needless move acceptable?** Taken as yes. A later move can make an earlier one unnecessary,
+  and the earlier one stays in the list. On small crowded fleets that's about one move in 1,600. The
+  alternative is a last pass that tries the list without each move.
 
 ## Rules that must always hold
 1. No move overloads its destination in any hour, even partway through the list.
@@ -37,5 +49,6 @@
 - Consolidation empties a host wholly or leaves it alone, and never starts using an empty one.
   A host that stays in use may still take machines, and give some up to make room for them. Relieving
   an overload may start using an empty host, and consolidation may then add to it.
+- Consolidation tries every host that holds no pinned machine, however many others can't be emptied.
 - Asking for consolidation never leaves more hosts overloaded than not asking would.
 - The same request always gets the same plan. The search's effort is bounded by counts, not by time.
