@@ -1,29 +1,11 @@
 # Notes
 
 ## Open questions about the spec
-- **May two machines trade hosts at the same instant?** Taken as no, since the list has to be safe
-  partway through. Moves happen one at a time, so a swap parks one machine on a third host, and
-  costs three moves. Two full hosts with no room anywhere else stay as they are.
-- **May a host that's overloaded at noon take a machine that only works at night?** Taken as no.
-  After a move, its destination is within capacity in every hour, for both resources.
-- **Should machines that are marked apart, but already share a host, be separated?** The spec only
-  says that they're never brought together, so no move is spent on parting them.
-- **Should hosts be emptied?** The spec regrets wasted hosts, but asks for few moves. So the caller
-  chooses, and by default a fleet with no overload is left alone.
-- **May consolidation disturb a host that it doesn't empty?** Taken as yes, since that frees more hosts:
-  such a host may give up machines to make room for another. The stricter reading would move fewer.
-- **Does a capacity of 0 mean that a host is out of service?** Taken as no, since the spec has no such
-  state. A machine with no load in any hour fits there, so it may stay, or even be sent there while the
-  host still holds others. The alternative is a flag on a host that bars every arrival.
-- **How long may a call take?** The spec gives no limit, so there's no deadline and no way to cancel,
-  and some fleets take minutes (README.md, Speed). A deadline would make plans depend on the machine.
-- **How hard should the search try to make room?** It looks at the 12 likeliest hosts for each machine,
-  displaces machines two deep, and stops making room after 300,000 dead ends in a call. So 12 hosts whose
-  machines are all stuck, or some 2,000 hopeless hosts elsewhere, can hide a cure that takes two moves.
-  Higher limits would clear more hosts, and take longer.
-- **Is a rare needless move acceptable?** Taken as yes. A later move can make an earlier one unnecessary,
-  and the earlier one stays in the list. On small crowded fleets that's about one move in 1,600. The
-  alternative is a last pass that tries the list without each move.
+- **Should a move be held back for an earlier one that can't start yet?** Taken as no, unless it would
+  take room that the earlier one needs. Moves compete for the wave that's being filled, and one that
+  can't go in it doesn't compete. So a move of consolidation may run before a move of relief that's
+  waiting. It may even use spare room on the same host, so that the relief also waits for a departure
+  from there. Keeping that room free would speed some relief, and delay other moves.
 
 ## Rules that must always hold
 1. No move overloads its destination in any hour, even partway through the list.
@@ -33,9 +15,21 @@
 5. Making the listed moves in order gives exactly the placement that's handed back. A refused call
    leaves the placement as it was.
 6. Every overload that remains is reported once, with its exact load, and nothing else is.
+7. Whichever moves of a wave are running, finished or failed, no destination is overloaded in any hour,
+   and no machines that are marked to stay apart have been brought together.
+8. No wave exceeds either limit. `PerHost` counts a host's departures and arrivals together, and
+   `AtOnce` counts the wave's moves.
+9. Asking for waves never adds, drops or alters a move, and never changes the final placement or the
+   report. The waves, joined in order, are the list of moves, so rules 1 to 6 hold of that order too.
 
 ## Other rules
 - A load that equals the capacity isn't an overload.
+- An overloaded host takes nothing, even a machine that only works in its quiet hours.
+- No plan depends on two machines trading hosts at one instant, with waves or without. A swap parks one
+  machine on a third host, and costs three moves. Two full hosts with no room elsewhere stay as they are.
+- No move is spent on parting machines that are marked apart but already share a host.
+- A capacity of 0 is only a capacity, and doesn't put a host out of service. A machine with no load in
+  any hour fits there, so it may stay, or even be sent there while the host still holds others.
 - A profile with no hours is refused, since a machine of unknown load would seem to fit anywhere.
 - A machine that's listed twice in one group isn't kept apart from itself.
 - Fewer overloaded hosts count first, then less overload in total, then (when consolidating) fewer
@@ -46,9 +40,33 @@
 - A machine may be listed in more than one move, and each counts against the budget.
 - A machine goes to the host whose peaks it raises least, and to an empty host only as a last resort,
   unless another choice gives a better plan.
+- Consolidation is optional. By default, a fleet with no overload is left alone.
 - Consolidation empties a host wholly or leaves it alone, and never starts using an empty one.
   A host that stays in use may still take machines, and give some up to make room for them. Relieving
   an overload may start using an empty host, and consolidation may then add to it.
 - Consolidation tries every host that holds no pinned machine, however many others can't be emptied.
 - Asking for consolidation never leaves more hosts overloaded than not asking would.
 - The same request always gets the same plan. The search's effort is bounded by counts, not by time.
+
+### Waves
+- A wave's moves start together and finish in any order. The next wave starts when all have finished.
+- `PerHost` 0 asks for no waves, and `AtOnce` 0 is no limit. A negative value of either is refused, and
+  so is `AtOnce` above 0 with `PerHost` 0. No wave is empty, so a plan with no moves has no waves.
+- A machine that's migrating counts in full on both hosts. Each destination has room for all that it
+  holds as the wave starts, plus all of the wave's arrivals.
+- No machine arrives where one that it must stay apart from is present, leaving or also arriving.
+- A machine moves at most once in a wave, and its moves keep their order.
+- No move could be put in an earlier wave, with the others left where they are, and still keep these
+  rules and both limits. So a move may overtake one that's listed before it.
+- Where moves compete for a place in a wave, the one that comes first without waves gets it. Within a
+  wave, moves keep that order too. With `AtOnce` 1, the order is the same as without waves.
+- Whatever the limits, waves add at most two seconds to a plan of 35,000 moves for 100,000 machines.
+
+## Known limits, which the owner has accepted
+- A call has no deadline and can't be canceled, and some fleets take minutes (README.md, Speed).
+- To make room, the search looks at the 12 likeliest hosts for each machine, displaces machines two deep,
+  and stops after 300,000 dead ends in a call. So 12 hosts whose machines are all stuck, or some 2,000
+  hopeless hosts elsewhere, can hide a cure that takes two moves.
+- A later move can make an earlier one needless, and the earlier one stays in the list. On small crowded
+  fleets that's about one move in 1,600.
+- The waves may not be the fewest possible.
