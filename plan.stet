@@ -10,7 +10,19 @@ pub type Goal =
   // On overloads first, and then on emptying hosts.
   | consolidate
 
+// How many moves may run side by side.
+pub data Limits {
+  // The most moves of a wave that one host may take part in, leaving or arriving. With 0, no waves
+  // are planned.
+  per_host: Int = 0,
+  // The most moves in a wave, or 0 for no limit.
+  at_once: Int = 0,
+}
+
 pub data Move { machine: Int, from: Int, to: Int }
+
+// Moves that start together, and finish in any order.
+pub type Wave = List<Move>
 
 // An hour in which a host's machines need more of a resource than it has.
 pub data Overload { host: Int, hour: Int, resource: Resource, load: Int, capacity: Int }

@@ -1,0 +1,50 @@
+// A slow and plain version of the rules for waves, and lists of moves to try them on.
+
+import random
+import ./fleet { Fleet }
+import ./model
+import ./plan { Limits, Move, Wave }
+
+// Whether each wave keeps the rules and the limits. A wave may be empty here.
+pub fn keep_the_rules(fleet: Fleet, start: [Int], waves: [Wave], limits: Limits) -> Bool {
+  var placement = copy start
+  for wave in waves {
+    if limits.at_once > 0 and wave.size > limits.at_once { return false }
+    if not wave.all(move => may_share(fleet, placement, wave, move, limits)) { return false }
+    for move in wave { placement[move.machine] = move.to }
+  }
+
+  true
+}
+
+fn may_share(fleet: Fleet, placement: [Int], wave: [Move], move: Move, limits: Limits) -> Bool {
+  // Those that are leaving the destination still count there.
+  var fullest = copy placement
+  for other in wave {
+    if other.to == move.to { fullest[other.machine] = move.to }
+  }
+
+  placement[move.machine] == move.from
+    and wave.count(other => other.machine == move.machine) == 1
+    and [move.from, move.to].all(host => {
+      wave.count(other => other.from == host or other.to == host) <= limits.per_host
+    })
+    and model.overloads_on(fleet, fullest, move.to).is_empty()
+    and not fleet.apart.any(group => {
+      group.has(move.machine)
+        and group.any(other => other != move.machine and fullest[other] == move.to)
+    })
+}
+
+// The allowed ones among some random moves. They wait for each other far more than a plan's do.
+pub fn random_walk(fleet: Fleet, start: [Int], tries: Int, edit rng: random.Rng) -> List<Move> {
+  var placement = copy start, walk = List<Move>()
+  for _ in 0..tries {
+    machine = rng.below(start.size)
+    move = Move { machine, from: placement[machine], to: rng.below(fleet.hosts.size) }
+    placement = model.moved(fleet, placement, move) else continue
+    walk.push(move)
+  }
+
+  walk
+}
