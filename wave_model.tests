@@ -5,6 +5,25 @@ import ./fleet { Fleet }
 import ./model
 import ./plan { Limits, Move, Wave }
 
+// Checks the waves that were made of a workable list of moves.
+pub fn expect_good(fleet: Fleet, start: [Int], moves: [Move], waves: [Wave], limits: Limits) {
+  expect keep_the_rules(fleet, start, waves, limits)
+  ordered = waves.flat_map(wave => wave)
+  expect ordered.sorted_by(move => move.machine) == moves.sorted_by(move => move.machine)
+  expect positions_in(moves, waves).all(wave => not wave.is_empty() and wave.is_sorted())
+  if limits.at_once == 1 { expect ordered == moves }
+}
+
+// Where each wave's moves are in the list. A machine may make the same move more than once.
+fn positions_in(moves: [Move], waves: [Wave]) -> List<List<Int>> {
+  var unseen = moves.map(move => some(move))
+  waves.map(wave => wave.map(move => {
+    at = unseen.find(move) else panic("{move} isn't in the list")
+    unseen[at] = none
+    at
+  }))
+}
+
 // Whether each wave keeps the rules and the limits. A wave may be empty here.
 pub fn keep_the_rules(fleet: Fleet, start: [Int], waves: [Wave], limits: Limits) -> Bool {
   var placement = copy start
