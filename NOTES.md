@@ -6,6 +6,10 @@
   can't go in it doesn't compete. So a move of consolidation may run before a move of relief that's
   waiting. It may even use spare room on the same host, so that the relief also waits for a departure
   from there. Keeping that room free would speed some relief, and delay other moves.
+- **Must the first of two moves to one host always get the room?** Taken as nearly always. If the first
+  is held back for a still earlier move, a later and smaller one may get in, and it keeps its place even
+  if the room turns out not to be needed. That's about one plan in tens of thousands on small crowded
+  fleets. Every other rule for waves still holds there.
 
 ## Rules that must always hold
 1. No move overloads its destination in any hour, even partway through the list.
@@ -58,8 +62,9 @@
 - A machine moves at most once in a wave, and its moves keep their order.
 - No move could be put in an earlier wave, with the others left where they are, and still keep these
   rules and both limits. So a move may overtake one that's listed before it.
-- Where moves compete for a place in a wave, the one that comes first without waves gets it. Within a
-  wave, moves keep that order too. With `AtOnce` 1, the order is the same as without waves.
+- Where moves compete for a place in a wave, the one that comes first without waves gets it (but see
+  the open questions). Within a wave, moves keep that order too. With `AtOnce` 1, the order is the same
+  as without waves.
 - Whatever the limits, waves add at most two seconds to a plan of 35,000 moves for 100,000 machines.
 
 ## Known limits, which the owner has accepted

@@ -18,7 +18,7 @@ pub spec fn has_room_for(fleet: Fleet, placement: [Int], wave: [Move], resource:
   every move in wave {
     every hour in 0..fleet.hours() {
       load_of(fleet, placement, move.to, hour, resource)
-        + arriving(fleet, wave, move.to, hour, resource)
+          + arriving(fleet, wave, move.to, hour, resource)
         <= capacity_of(fleet, move.to, resource)
     }
   }
@@ -53,17 +53,16 @@ pub spec fn is_safe_wave(fleet: Fleet, placement: [Int], wave: [Move]) -> Bool {
 }
 
 pub spec fn keeps_limits(wave: [Move], limits: Limits) -> Bool {
-  not wave.is_empty()
-    and (limits.at_once == 0 or wave.size <= limits.at_once)
-    and every host: Int {
-      wave.count(move => move.from == host or move.to == host) <= limits.per_host
-    }
+  not wave.is_empty() and (limits.at_once == 0 or wave.size <= limits.at_once) and every host: Int {
+    wave.count(move => move.from == host or move.to == host) <= limits.per_host
+  }
 }
 
 // Each wave keeps the limits, and is safe once those before it have finished.
 pub spec fn are_workable(fleet: Fleet, start: [Int], waves: [Wave], limits: Limits) -> Bool {
   every at, wave in waves {
-    keeps_limits(wave, limits) and is_safe_wave(fleet, after_moves(start, joined(waves[..at])), wave)
+    keeps_limits(wave, limits)
+      and is_safe_wave(fleet, after_moves(start, joined(waves[..at])), wave)
   }
 }
 

@@ -17,8 +17,15 @@ pub fn schedule(fleet: Fleet, start: [Int], moves: [Move], limits: Limits) -> Li
     followers: list_followers(fleet, moves),
   }
 
-  one_by_one = List.filled_by(moves.size, at => List.filled(1, at))
-  refill(job, one_by_one).map(wave => wave.map(at => moves[at]))
+  // The first draft has one move in each wave. It may hold a move back for room that turns out not
+  // to be needed, so each result is the next draft, until no move can go earlier. This ends, since
+  // the first wave that changes gains a move, and only loses some that are listed after that one.
+  var draft = List.filled_by(moves.size, at => List.filled(1, at))
+  loop {
+    waves = refill(job, draft)
+    if waves == draft { return waves.map(wave => wave.map(at => moves[at])) }
+    draft = waves
+  }
 }
 
 type Job {
