@@ -39,7 +39,7 @@ if err != nil {
 	log.Fatal(err)
 }
 fmt.Printf("%+v %v\n", plan, placement)
-// Output: {Moves:[{Machine:1 From:0 To:1}] Overloads:[]} [0 1 1]
+// Output: {Moves:[{Machine:1 From:0 To:1}] Overloads:[] Waves:[]} [0 1 1]
 ```
 
 - Make the moves in order, each after the one before has finished. It's safe to stop partway. If one

@@ -28,6 +28,10 @@ pub type Problem =
   // This group names a machine that doesn't exist.
   | unknown_machine(Int)
   | negative_budget
+  // One of the limits for waves is negative.
+  | negative_limit
+  // There's a limit on a wave's moves, but no waves were asked for.
+  | limit_without_waves
 
 pub fn Machine.profile(self, resource: Resource) -> [u32] {
   match resource {

@@ -4,17 +4,30 @@ import ./fleet { Fleet, Problem, is_well_formed }
 import ./harm { does_no_harm, workable_moves_do_no_harm }
 import ./loads { find_overloads }
 import ./plan {
-  Goal, Plan, after_moves, has_no_overload, is_exact_report, is_workable, no_move_helps,
-  no_move_frees_a_host, only_consolidates,
+  Goal, Limits, Plan, Wave, after_moves, has_no_overload, is_exact_report, is_workable,
+  no_move_helps, no_move_frees_a_host, only_consolidates,
 }
 import ./replay { replay }
 import ./search
+import ./wave_check { checked_join }
+import ./wave_rules { are_workable, have_same_journeys, joined }
+import ./waves { schedule }
 
 // Plans at most `budget` moves that relieve the fleet's overloads. The placement has each machine's
 // host, and is rewritten to what it will be after those moves.
-export fn rebalance(fleet: Fleet, edit placement: [Int], budget: Int, goal: Goal = :relieve) -> Plan
-    fails Problem {
-  claim succeeds == (is_well_formed(fleet, old placement) and budget >= 0)
+export fn rebalance(
+  fleet: Fleet,
+  edit placement: [Int],
+  budget: Int,
+  goal: Goal = :relieve,
+  limits: Limits = Limits {},
+) -> Plan fails Problem {
+  claim succeeds
+    == (is_well_formed(fleet, old placement)
+      and budget >= 0
+      and limits.per_host >= 0
+      and limits.at_once >= 0
+      and (limits.per_host > 0 or limits.at_once == 0))
   claim if fails { placement == old placement }
   claim if succeeds { result.moves.size <= budget }
   claim if succeeds { is_workable(fleet, old placement, result.moves) }
@@ -46,15 +59,42 @@ export fn rebalance(fleet: Fleet, edit placement: [Int], budget: Int, goal: Goal
     }
   }
 
+  // The waves are the list of moves, and each keeps the limits and the rules for sharing a wave.
+  claim if succeeds and limits.per_host > 0 {
+    joined(result.waves) == result.moves
+      and are_workable(fleet, old placement, result.waves, limits)
+  }
+
+  // Waves only change the order. The search isn't told of them.
+  spec proposed = search.propose(fleet, old placement, budget, goal)
+  claim if succeeds and limits.per_host == 0 {
+    result.waves.is_empty() and result.moves == proposed
+  }
+
+  claim if succeeds {
+    have_same_journeys(result.moves, proposed) and placement == after_moves(old placement, proposed)
+  }
+
   fleet.validate(placement)
   if budget < 0 { fail :negative_budget }
+  if limits.per_host < 0 or limits.at_once < 0 { fail :negative_limit }
+  if limits.per_host == 0 and limits.at_once > 0 { fail :limit_without_waves }
 
-  moves = search.propose(fleet, placement, budget, goal)
+  var moves = search.propose(fleet, placement, budget, goal)
 
   // The search is proved to pass both checks. They stay as a second line of defense.
   prove moves.size <= budget and is_workable(fleet, placement, moves)
   if moves.size > budget { panic("the search went over its budget") }
   end = replay(fleet, placement, moves) else panic("the search proposed a move that breaks a rule")
+
+  // The waves aren't proved to pass theirs.
+  var waves = List<Wave>()
+  if limits.per_host > 0 {
+    waves = schedule(fleet, placement, moves, limits)
+    moves =
+      checked_join(fleet, placement, moves, waves, limits) else panic("the waves break a rule")
+  }
+
   prove every made in 0..moves.size + 1 {
     does_no_harm(fleet, placement, after_moves(placement, moves[..made]))
   } by {
@@ -63,5 +103,5 @@ export fn rebalance(fleet: Fleet, edit placement: [Int], budget: Int, goal: Goal
 
   overloads = find_overloads(fleet, end)
   placement.copy_from(end)
-  Plan { moves, overloads }
+  Plan { moves, overloads, waves }
 }

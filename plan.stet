@@ -28,10 +28,12 @@ pub type Wave = List<Move>
 pub data Overload { host: Int, hour: Int, resource: Resource, load: Int, capacity: Int }
 
 pub data Plan {
-  // To be made in this order, each after the one before it has finished.
+  // To be made in this order, each after the one before it has finished, or else by waves.
   moves: List<Move>,
   // Those that remain after the last move.
   overloads: List<Overload>,
+  // If they were asked for, the same moves in the same order, in sets that may run side by side.
+  waves: List<Wave>,
 }
 
 // How much of a resource a machine uses in an hour.

@@ -5,7 +5,33 @@ import ./apart { Memberships, are_complete, list_memberships, meets_rival }
 import ./fleet { Fleet, Resource, is_well_formed }
 import ./loads { Loads, are_exact, shift, sum_profiles }
 import ./plan { Limits, Move, Wave, after_moves, is_workable }
+import ./replay { replay }
 import ./wave_rules { are_workable, has_room_for, have_same_journeys, joined, keeps_limits }
+
+// Returns the waves' moves as one list, or none unless the waves are a safe way to make these
+// moves.
+pub fn checked_join(
+  fleet: Fleet,
+  start: [Int],
+  moves: [Move],
+  waves: [Wave],
+  limits: Limits,
+) -> List<Move>? {
+  proved require is_well_formed(fleet, start)
+  claim if result is some(list) {
+    list == joined(waves)
+      and list.size == moves.size
+      and have_same_journeys(list, moves)
+      and after_moves(start, list) == after_moves(start, moves)
+      and is_workable(fleet, start, list)
+      and are_workable(fleet, start, waves, limits)
+  }
+
+  list = waves.flat_map(wave => wave)
+  if list.size != moves.size or not only_reorders(list, moves) { return none }
+  if replay(fleet, start, list) is none or not may_run(fleet, start, waves, limits) { return none }
+  list
+}
 
 // Whether each wave keeps the limits, and its moves may run side by side.
 pub fn may_run(fleet: Fleet, start: [Int], waves: [Wave], limits: Limits) -> Bool {

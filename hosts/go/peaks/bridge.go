@@ -42,9 +42,10 @@ func callLibrary(memoryLimit int, fleet Fleet, placement []int64, options Option
 	if options.Consolidate {
 		goal = C.peaks_Goal_consolidate
 	}
+	limits := C.peaks_Limits{per_host: C.int64_t(options.PerHost), at_once: C.int64_t(options.AtOnce)}
 
 	var result C.peaks_PlanOrProblem
-	status := C.peaks_try_rebalance(heap, &lent, edited, C.int64_t(options.Budget), goal, &result)
+	status := C.peaks_try_rebalance(heap, &lent, edited, C.int64_t(options.Budget), goal, &limits, &result)
 	if status == C.peaks_OUT_OF_MEMORY {
 		return Plan{}, errOutOfMemory
 	}
@@ -100,10 +101,17 @@ func lendFleet(pins *runtime.Pinner, fleet Fleet) C.peaks_Fleet {
 	}
 }
 
+func readMoves(from C.peaks_MoveList) (moves []Move) {
+	for _, each := range unsafe.Slice(from.data, from.size) {
+		moves = append(moves, Move{Machine: int(each.machine), From: int(each.from), To: int(each.to)})
+	}
+	return moves
+}
+
 func readPlan(from *C.peaks_Plan) Plan {
-	var plan Plan
-	for _, each := range unsafe.Slice(from.moves.data, from.moves.size) {
-		plan.Moves = append(plan.Moves, Move{Machine: int(each.machine), From: int(each.from), To: int(each.to)})
+	plan := Plan{Moves: readMoves(from.moves)}
+	for _, each := range unsafe.Slice(from.waves.data, from.waves.size) {
+		plan.Waves = append(plan.Waves, readMoves(each))
 	}
 	for _, each := range unsafe.Slice(from.overloads.data, from.overloads.size) {
 		resource := CPU
@@ -137,6 +145,10 @@ func readProblem(problem *C.peaks_Problem) error {
 		return invalid("group %d names a machine that doesn't exist", position)
 	case C.peaks_Problem_negative_budget:
 		return invalid("the budget is negative")
+	case C.peaks_Problem_negative_limit:
+		return invalid("PerHost or AtOnce is negative")
+	case C.peaks_Problem_limit_without_waves:
+		return invalid("AtOnce is set, but PerHost is 0")
 	}
 	panic(fmt.Sprintf("peaks: the library gave problem %d, which this package doesn't know", problem.kind))
 }

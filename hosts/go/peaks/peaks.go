@@ -34,6 +34,11 @@ type Options struct {
 	Budget int
 	// Consolidate spends what the overloads leave of the budget on emptying hosts.
 	Consolidate bool
+	// PerHost is the most moves of one wave that a host may take part in, leaving and arriving
+	// counted together. With 0, no waves are planned.
+	PerHost int
+	// AtOnce is the most moves in one wave, or 0 for no limit. It needs a PerHost above 0.
+	AtOnce int
 }
 
 // Move is one migration.
@@ -58,10 +63,14 @@ type Overload struct {
 
 // Plan is what Rebalance decided.
 type Plan struct {
-	// Moves are to be made in this order, each after the one before it has finished.
+	// Moves are to be made in this order, each after the one before it has finished, or by Waves.
 	Moves []Move
 	// Overloads are those that remain after the last move, by host, hour and resource.
 	Overloads []Overload
+	// Waves, if they were asked for, are Moves cut into sets that start together and finish in any
+	// order. The next starts when all have finished. If a move fails, let its wave end, and then
+	// plan again from where the machines are.
+	Waves [][]Move
 }
 
 var (

@@ -36,6 +36,13 @@ func TestMovesAndRewritesThePlacement(t *testing.T) {
 	expectPlan(t, fleet, placement, peaks.Options{Budget: 5}, want, []int{0, 1, 1})
 }
 
+func TestListsWavesWhenAsked(t *testing.T) {
+	fleet, placement := dayAndNight()
+	moves := []peaks.Move{{Machine: 1, From: 0, To: 1}}
+	want := peaks.Plan{Moves: moves, Waves: [][]peaks.Move{moves}}
+	expectPlan(t, fleet, placement, peaks.Options{Budget: 5, PerHost: 1}, want, []int{0, 1, 1})
+}
+
 func TestReportsWhatMayNotBeMoved(t *testing.T) {
 	want := peaks.Plan{Overloads: []peaks.Overload{
 		{Host: 0, Hour: 0, Resource: peaks.CPU, Load: 14, Capacity: 10},
@@ -72,6 +79,9 @@ func TestRefusals(t *testing.T) {
 		"machine 2 is on a host": func(r *request) { r.placement[2] = -1 },
 		"group 1 names":          func(r *request) { r.fleet.Apart = [][]int{{0}, {3}} },
 		"budget is negative":     func(r *request) { r.options.Budget = -1 },
+		"AtOnce is negative":     func(r *request) { r.options.PerHost, r.options.AtOnce = 2, -1 },
+		"PerHost or AtOnce is":   func(r *request) { r.options.PerHost = -1 },
+		"but PerHost is 0":       func(r *request) { r.options.AtOnce = 5 },
 		// Cut to 32 bits, these would name a host and a machine that exist.
 		"machine 1 is on a host": func(r *request) { r.placement[1] = 1 << 32 },
 		"group 0 names":          func(r *request) { r.fleet.Apart = [][]int{{1 << 32}} },
