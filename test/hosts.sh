@@ -7,3 +7,4 @@ cd hosts/go
 go vet ./...
 go test -count=1 ./...
 go run ./demo | grep '^After:  0 overloads'
+go run ./demo -per-host 1 -at-once 2 | grep '^Waves:  3$'

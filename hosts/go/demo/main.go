@@ -5,13 +5,17 @@ import (
 	"flag"
 	"fmt"
 	"log"
+	"strings"
 	"time"
 
 	"example.com/peaks/peaks"
 	"example.com/peaks/sample"
 )
 
-const maxLines = 10
+const (
+	maxLines       = 10
+	maxMovesInLine = 6
+)
 
 func main() {
 	log.SetFlags(0)
@@ -24,6 +28,8 @@ func main() {
 	flag.Uint64Var(&shape.Seed, "seed", 1, "which fleet to make up")
 	flag.IntVar(&options.Budget, "budget", 100, "the most moves")
 	flag.BoolVar(&options.Consolidate, "consolidate", false, "also empty hosts")
+	flag.IntVar(&options.PerHost, "per-host", 0, "the most moves of a wave for one host, or 0 for no waves")
+	flag.IntVar(&options.AtOnce, "at-once", 0, "the most moves in a wave, or 0 for no limit")
 	flag.Parse()
 	if shape.Machines < 1 || shape.Hosts < 1 || shape.Hours < 1 || !(shape.Fill > 0) {
 		log.Fatal("machines, hosts, hours and fill have to be above 0")
@@ -46,6 +52,10 @@ func main() {
 	printSome(plan.Moves, func(move peaks.Move) string {
 		return fmt.Sprintf("machine %d from host %d to host %d", move.Machine, move.From, move.To)
 	})
+	if options.PerHost > 0 {
+		fmt.Printf("Waves:  %d\n", len(plan.Waves))
+		printSome(plan.Waves, describeWave)
+	}
 
 	fmt.Println("After: ", describe(placement, plan.Overloads))
 	printSome(plan.Overloads, func(each peaks.Overload) string {
@@ -62,6 +72,18 @@ func describe(placement []int, overloads []peaks.Overload) string {
 		overloaded[each.Host] = true
 	}
 	return fmt.Sprintf("%d overloads, on %d of the %d hosts in use", len(overloads), len(overloaded), len(used))
+}
+
+// describeWave writes a move of machine 1 from host 0 to host 2 as 1:0→2.
+func describeWave(wave []peaks.Move) string {
+	var parts []string
+	for _, move := range wave[:min(len(wave), maxMovesInLine)] {
+		parts = append(parts, fmt.Sprintf("%d:%d→%d", move.Machine, move.From, move.To))
+	}
+	if len(wave) > maxMovesInLine {
+		parts = append(parts, fmt.Sprintf("and %d more", len(wave)-maxMovesInLine))
+	}
+	return "[" + strings.Join(parts, ", ") + "]"
 }
 
 func printSome[T any](items []T, line func(T) string) {
