@@ -32,9 +32,7 @@ func overloadsOn(fleet peaks.Fleet, host int, residents map[int]bool) (found []p
 	return found
 }
 
-// planAndAudit asks for a plan, carries it out as a controller would, and checks every rule.
-func planAndAudit(t *testing.T, fleet peaks.Fleet, placement []int, options peaks.Options) peaks.Plan {
-	t.Helper()
+func residentsOf(fleet peaks.Fleet, placement []int) []map[int]bool {
 	residents := make([]map[int]bool, len(fleet.Hosts))
 	for host := range residents {
 		residents[host] = map[int]bool{}
@@ -42,13 +40,23 @@ func planAndAudit(t *testing.T, fleet peaks.Fleet, placement []int, options peak
 	for machine, host := range placement {
 		residents[host][machine] = true
 	}
+	return residents
+}
+
+func groupsOf(fleet peaks.Fleet) map[int][][]int {
 	groups := map[int][][]int{}
 	for _, group := range fleet.Apart {
 		for _, member := range group {
 			groups[member] = append(groups[member], group)
 		}
 	}
+	return groups
+}
 
+// planAndAudit asks for a plan, carries it out as a controller would, and checks every rule.
+func planAndAudit(t *testing.T, fleet peaks.Fleet, placement []int, options peaks.Options) peaks.Plan {
+	t.Helper()
+	residents, groups := residentsOf(fleet, placement), groupsOf(fleet)
 	plan, err := peaks.Rebalance(fleet, placement, options)
 	if err != nil || len(plan.Moves) > options.Budget {
 		t.Fatalf("got %d moves and %v", len(plan.Moves), err)
@@ -139,7 +147,7 @@ func TestNeedsFewerHostsThanReservingPeaksDoes(t *testing.T) {
 
 func TestGoroutinesShareAFleetAndGetTheSamePlan(t *testing.T) {
 	fleet, start := sample.New(sample.Shape{Machines: 2_000, Hosts: 100, Hours: 24, Fill: 0.95})
-	options := peaks.Options{Budget: noLimit}
+	options := peaks.Options{Budget: noLimit, PerHost: 2}
 	want := planAndAudit(t, fleet, slices.Clone(start), options)
 	var callers sync.WaitGroup
 	for range 16 {

@@ -25,8 +25,12 @@ func expectStop(t *testing.T, reason string, plan peaks.Plan, err error, placeme
 
 // The limit rises in small steps, so that the call gets further each time before it runs out.
 func TestRunningOutOfMemoryChangesNothing(t *testing.T) {
+	runOutOfMemory(t, peaks.Options{Budget: 3})
+	runOutOfMemory(t, peaks.Options{Budget: 3, PerHost: 1})
+}
+
+func runOutOfMemory(t *testing.T, options peaks.Options) {
 	fleet, start := sample.New(sample.Shape{Machines: 60, Hosts: 6, Hours: 24, Fill: 1.1})
-	options := peaks.Options{Budget: 3}
 	end := slices.Clone(start)
 	want := planAndAudit(t, fleet, end, options)
 	if len(want.Moves) == 0 || len(want.Overloads) == 0 {

@@ -1,0 +1,101 @@
+package peaks_test
+
+import (
+	"cmp"
+	"reflect"
+	"slices"
+	"testing"
+
+	"example.com/peaks/peaks"
+	"example.com/peaks/sample"
+)
+
+// auditWaves runs the waves as a controller would, and checks each at its fullest moment.
+func auditWaves(t *testing.T, fleet peaks.Fleet, start []int, options peaks.Options, plan peaks.Plan) {
+	t.Helper()
+	if !slices.Equal(slices.Concat(plan.Waves...), plan.Moves) {
+		t.Fatal("the waves aren't the list of moves")
+	}
+	residents, groups := residentsOf(fleet, start), groupsOf(fleet)
+	for at, wave := range plan.Waves {
+		if len(wave) == 0 || options.AtOnce > 0 && len(wave) > options.AtOnce {
+			t.Fatalf("wave %d has %d moves", at, len(wave))
+		}
+		parts, moving := map[int]int{}, map[int]bool{}
+		for _, move := range wave {
+			parts[move.From]++
+			parts[move.To]++
+			if moving[move.Machine] || max(parts[move.From], parts[move.To]) > options.PerHost {
+				t.Fatalf("%+v is one too many in wave %d", move, at)
+			}
+			for _, group := range groups[move.Machine] {
+				if slices.ContainsFunc(group, func(other int) bool { return residents[move.To][other] }) {
+					t.Fatalf("%+v may meet a rival in wave %d", move, at)
+				}
+			}
+			moving[move.Machine], residents[move.To][move.Machine] = true, true
+		}
+		for _, move := range wave {
+			if overloadsOn(fleet, move.To, residents[move.To]) != nil {
+				t.Fatalf("wave %d may overload host %d", at, move.To)
+			}
+		}
+		for _, move := range wave {
+			delete(residents[move.From], move.Machine)
+		}
+	}
+}
+
+func byMachine(moves []peaks.Move) []peaks.Move {
+	return slices.SortedStableFunc(slices.Values(moves), func(a, b peaks.Move) int {
+		return cmp.Compare(a.Machine, b.Machine)
+	})
+}
+
+func TestWavesOnlyChangeTheOrder(t *testing.T) {
+	for _, each := range []struct {
+		shape  sample.Shape
+		limits [][2]int
+	}{
+		{sample.Shape{Machines: 100_000, Hosts: 5_000, Hours: 24, Fill: 0.6}, [][2]int{{2, 500}}},
+		{sample.Shape{Machines: 4_000, Hosts: 200, Hours: 24, Fill: 0.9}, [][2]int{{1, 0}, {3, 7}, {noLimit, 0}}},
+		{sample.Shape{Machines: 1_000, Hosts: 50, Hours: 24, Fill: 1.05}, [][2]int{{1, 0}, {3, 7}, {noLimit, 0}}},
+	} {
+		fleet, start := sample.New(each.shape)
+		options := peaks.Options{Budget: noLimit, Consolidate: true}
+		plainEnd := slices.Clone(start)
+		plain := planAndAudit(t, fleet, plainEnd, options)
+		for _, limits := range each.limits {
+			options.PerHost, options.AtOnce = limits[0], limits[1]
+			end := slices.Clone(start)
+			plan := planAndAudit(t, fleet, end, options)
+			auditWaves(t, fleet, start, options, plan)
+			if !slices.Equal(end, plainEnd) || !slices.Equal(plan.Overloads, plain.Overloads) ||
+				!reflect.DeepEqual(byMachine(plan.Moves), byMachine(plain.Moves)) {
+				t.Errorf("%+v changed the plan for %+v", options, each.shape)
+			}
+		}
+	}
+}
+
+func TestEachLimitReachesTheLibrary(t *testing.T) {
+	using := func(cpu uint32) peaks.Machine {
+		return peaks.Machine{CPU: []uint32{cpu}, Memory: []uint32{0}, Pinned: cpu == 10}
+	}
+	fleet := peaks.Fleet{
+		Machines: []peaks.Machine{using(10), using(6), using(6), using(6)},
+		Hosts:    slices.Repeat([]peaks.Host{{CPU: 10, Memory: 10}}, 4),
+	}
+	moves := []peaks.Move{{Machine: 1, To: 1}, {Machine: 2, To: 2}, {Machine: 3, To: 3}}
+	for limits, waves := range map[[2]int][][]peaks.Move{
+		{0, 0}: nil,
+		{3, 0}: {moves},
+		{2, 0}: {moves[:2], moves[2:]},
+		{3, 2}: {moves[:2], moves[2:]},
+		// Cut to 32 bits, these would be 1.
+		{1<<32 + 1, 1<<32 + 1}: {moves},
+	} {
+		options := peaks.Options{Budget: 9, PerHost: limits[0], AtOnce: limits[1]}
+		expectPlan(t, fleet, make([]int, 4), options, peaks.Plan{Moves: moves, Waves: waves}, []int{0, 1, 2, 3})
+	}
+}
