@@ -88,6 +88,8 @@ fn Space.holds(self, uses: Machine) -> Bool {
   true
 }
 
+fn Space.is_overloaded(self) -> Bool { @cpu.any(left => left < 0) or @memory.any(left => left < 0) }
+
 fn Space.admit(edit self, uses: Machine) {
   for hour, amount in uses.cpu { @cpu[hour] -= amount }
   for hour, amount in uses.memory { @memory[hour] -= amount }
@@ -156,7 +158,12 @@ fn refill(job: Job, draft: [List<Int>]) -> List<List<Int>> {
       edit source = hosts[job.moves[at].from]
       source.space.release(job.uses(at))
       source.leaving.clear()
-      while source.stalled.pop() is some(arrival) { queue.offer(arrival) }
+
+      // Clearing a host may take thousands of waves, with as many moves waiting for it.
+      if not source.space.is_overloaded() {
+        while source.stalled.pop() is some(arrival) { queue.offer(arrival) }
+      }
+
       for follower in job.followers[at] {
         progress[follower].leaders_left -= 1
         if progress[follower].leaders_left == 0 { queue.offer(follower) }
