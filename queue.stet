@@ -5,9 +5,14 @@ import ./plan { Limits, Move }
 
 // A busy host may have thousands of moves, in as many waves, so no wave can afford to look at them
 // all. They wait at that host, and come back one by one while it has a place.
+//
+// Two hosts that are busy by turns would pass all the moves between them back and forth. So moves
+// with the same source and destination stand in a line, and only the first of it comes and goes.
 pub type Queue {
   moves: [Move],
   limits: Limits,
+  lines: Map<(Int, Int), Heap<Int>> = Map(),
+  // Each line's first move is either here or waiting. So are some that are no longer first.
   ready: Heap<Int> = Heap(),
   // By host, the moves that it had no place for.
   waiting: List<Heap<Int>>,
@@ -27,7 +32,11 @@ pub fn Queue.new(moves: [Move], host_count: Size, limits: Limits) -> Queue {
 
 fn is_earlier(a: Int, b: Int) -> Bool { a < b }
 
-pub fn Queue.offer(edit self, at: Int) { @ready.push(at, is_earlier) }
+pub fn Queue.offer(edit self, at: Int) {
+  edit line = @lines.get_or_insert((@moves[at].from, @moves[at].to), Heap())
+  line.push(at, is_earlier)
+  if line.peek() == at { @ready.push(at, is_earlier) }
+}
 
 // Removes the first move that the limits would let into this wave.
 pub fn Queue.take_next(edit self) -> Int? {
@@ -36,9 +45,17 @@ pub fn Queue.take_next(edit self) -> Int? {
     move = @moves[at]
     @recall(move.from)
     @recall(move.to)
+    if @lines[(move.from, move.to)].peek() != at { continue }
     host = if @is_full(move.from) { move.from } else { move.to }
-    if not @is_full(host) { return at }
-    @waiting[host].push(at, is_earlier)
+    if @is_full(host) {
+      @waiting[host].push(at, is_earlier)
+      continue
+    }
+
+    edit line = @lines[(move.from, move.to)]
+    line.pop(is_earlier)
+    if line.peek() is some(next) { @ready.push(next, is_earlier) }
+    return at
   }
 
   none
@@ -68,5 +85,7 @@ fn Queue.is_full(self, host: Int) -> Bool { @parts[host] == @limits.per_host }
 
 // If the host has a place, brings back the first move that's waiting for one.
 fn Queue.recall(edit self, host: Int) {
-  if not @is_full(host) and @waiting[host].pop(is_earlier) is some(at) { @offer(at) }
+  if not @is_full(host) and @waiting[host].pop(is_earlier) is some(at) {
+    @ready.push(at, is_earlier)
+  }
 }

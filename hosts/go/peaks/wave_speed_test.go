@@ -90,3 +90,20 @@ func TestWavesAreQuickWhileManyWaitForAHostToBeCleared(t *testing.T) {
 	}
 	expectQuickWaves(t, l)
 }
+
+// Hosts 4 and 5 keep hosts 0 and 1 busy in every other wave. Host 6's moves to host 1 are barred by
+// their destination in those waves, and by their source in the rest.
+func TestWavesAreQuickWhenHostsAreBusyByTurns(t *testing.T) {
+	l := newLanes(4, 3)
+	for i := range 9_000 {
+		l.send(4, 2*(i%2), 1+i/20)
+		l.send(5, 1+2*(i%2), 1+i/20)
+	}
+	for range 4_500 {
+		l.send(6, 0, 2)
+	}
+	for range 12_500 {
+		l.send(6, 1, 1)
+	}
+	expectQuickWaves(t, l)
+}
