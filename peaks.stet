@@ -9,7 +9,7 @@ import ./plan {
 }
 import ./replay { replay }
 import ./search
-import ./wave_check { checked_join }
+import ./wave_check { may_run, only_reorders }
 import ./wave_rules { are_workable, have_same_journeys, joined }
 import ./waves { schedule }
 
@@ -80,19 +80,19 @@ export fn rebalance(
   if limits.per_host < 0 or limits.at_once < 0 { fail :negative_limit }
   if limits.per_host == 0 and limits.at_once > 0 { fail :limit_without_waves }
 
-  var moves = search.propose(fleet, placement, budget, goal)
+  found = search.propose(fleet, placement, budget, goal)
+  wants_waves = limits.per_host > 0
+  waves = if wants_waves { schedule(fleet, placement, found, limits) } else { List<Wave>() }
+  moves = if wants_waves { waves.flat_map(wave => wave) } else { copy found }
 
-  // The search is proved to pass both checks. They stay as a second line of defense.
-  prove moves.size <= budget and is_workable(fleet, placement, moves)
-  if moves.size > budget { panic("the search went over its budget") }
-  end = replay(fleet, placement, moves) else panic("the search proposed a move that breaks a rule")
-
-  // The waves aren't proved to pass theirs.
-  var waves = List<Wave>()
-  if limits.per_host > 0 {
-    waves = schedule(fleet, placement, moves, limits)
-    moves =
-      checked_join(fleet, placement, moves, waves, limits) else panic("the waves break a rule")
+  // The search is proved to pass these two checks, which stay as a second line of defense. Waves
+  // aren't proved to pass any.
+  prove found.size <= budget and is_workable(fleet, placement, found)
+  if moves.size > budget { panic("the plan goes over its budget") }
+  end = replay(fleet, placement, moves) else panic("the plan has a move that breaks a rule")
+  if wants_waves {
+    if not only_reorders(moves, found) { panic("the waves change the moves") }
+    if not may_run(fleet, placement, waves, limits) { panic("a wave breaks a rule") }
   }
 
   prove every made in 0..moves.size + 1 {

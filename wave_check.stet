@@ -1,37 +1,11 @@
 // Checks what waves need beyond being workable one move at a time. It shares nothing with the code
 // that fills them.
 
-import ./apart { Memberships, are_complete, list_memberships, meets_rival }
+import ./apart { Memberships, are_complete, list_memberships }
 import ./fleet { Fleet, Resource, is_well_formed }
 import ./loads { Loads, are_exact, shift, sum_profiles }
 import ./plan { Limits, Move, Wave, after_moves, is_workable }
-import ./replay { replay }
 import ./wave_rules { are_workable, has_room_for, have_same_journeys, joined, keeps_limits }
-
-// Returns the waves' moves as one list, or none unless the waves are a safe way to make these
-// moves.
-pub fn checked_join(
-  fleet: Fleet,
-  start: [Int],
-  moves: [Move],
-  waves: [Wave],
-  limits: Limits,
-) -> List<Move>? {
-  proved require is_well_formed(fleet, start)
-  claim if result is some(list) {
-    list == joined(waves)
-      and list.size == moves.size
-      and have_same_journeys(list, moves)
-      and after_moves(start, list) == after_moves(start, moves)
-      and is_workable(fleet, start, list)
-      and are_workable(fleet, start, waves, limits)
-  }
-
-  list = waves.flat_map(wave => wave)
-  if list.size != moves.size or not only_reorders(list, moves) { return none }
-  if replay(fleet, start, list) is none or not may_run(fleet, start, waves, limits) { return none }
-  list
-}
 
 // Whether each wave keeps the limits, and its moves may run side by side.
 pub fn may_run(fleet: Fleet, start: [Int], waves: [Wave], limits: Limits) -> Bool {
@@ -44,7 +18,7 @@ pub fn may_run(fleet: Fleet, start: [Int], waves: [Wave], limits: Limits) -> Boo
   for wave in waves {
     is_safe = is_within(wave, limits)
       and moves_each_once(wave)
-      and not wave.any(move => meets_rival(memberships, fleet, placement, move.machine, move.to))
+      and not follows_rival(memberships, wave)
       and all_fit(cpu, fleet, placement, wave, :cpu)
       and all_fit(memory, fleet, placement, wave, :memory)
     if not is_safe { return false }
@@ -86,6 +60,24 @@ fn moves_each_once(wave: [Move]) -> Bool {
   }
 
   true
+}
+
+// Whether a machine arrives where one of its group is leaving. Any other meeting would also happen
+// if the moves were made one at a time.
+fn follows_rival(memberships: Memberships, wave: [Move]) -> Bool {
+  proved require every move in wave { 0 <= move.machine < memberships.size }
+  claim result == any a in wave {
+    any b in wave {
+      a.to == b.from and any group in memberships[a.machine] { memberships[b.machine].has(group) }
+    }
+  }
+
+  var leaving = Set<(Int, Int)>()
+  for move in wave {
+    for group in memberships[move.machine] { leaving.add((group, move.from)) }
+  }
+
+  wave.any(move => memberships[move.machine].any(group => leaving.has((group, move.to))))
 }
 
 fn all_fit(loads: Loads, fleet: Fleet, placement: [Int], wave: [Move], resource: Resource) -> Bool {
