@@ -9,7 +9,7 @@ import ./plan {
 }
 import ./replay { replay }
 import ./search
-import ./wave_check { may_run, only_reorders }
+import ./wave_check { journeys_decide_all, may_run, only_reorders }
 import ./wave_rules { are_workable, have_same_journeys, joined }
 import ./waves { schedule }
 
@@ -91,7 +91,11 @@ export fn rebalance(
   if moves.size > budget { panic("the plan goes over its budget") }
   end = replay(fleet, placement, moves) else panic("the plan has a move that breaks a rule")
   if wants_waves {
-    if not only_reorders(moves, found) { panic("the waves change the moves") }
+    if moves.size != found.size or not only_reorders(moves, found) {
+      panic("the waves change the moves")
+    }
+
+    proof journeys_decide_all(placement, moves, found)
     if not may_run(fleet, placement, waves, limits) { panic("a wave breaks a rule") }
   }
 

@@ -1,11 +1,19 @@
 // Checks what waves need beyond being workable one move at a time. It shares nothing with the code
 // that fills them.
 
+part proofs/wave_check
+
 import ./apart { Memberships, are_complete, list_memberships }
 import ./fleet { Fleet, Resource, is_well_formed }
-import ./loads { Loads, are_exact, shift, sum_profiles }
-import ./plan { Limits, Move, Wave, after_moves, is_workable }
-import ./wave_rules { are_workable, has_room_for, have_same_journeys, joined, keeps_limits }
+import ./loads { Loads, are_exact, is_possible, shift, sum_profiles }
+import ./plan {
+  Limits, Move, Wave, after_moves, capacity_of, load_of, is_allowed, is_pinned, is_workable,
+  must_stay_apart, one_more_move, use_of,
+}
+import ./wave_rules {
+  are_workable, arriving, can_start, has_room_for, have_same_journeys, is_safe_wave, joined,
+  keeps_apart, keeps_limits,
+}
 
 // Whether each wave keeps the limits, and its moves may run side by side.
 pub fn may_run(fleet: Fleet, start: [Int], waves: [Wave], limits: Limits) -> Bool {
@@ -15,15 +23,33 @@ pub fn may_run(fleet: Fleet, start: [Int], waves: [Wave], limits: Limits) -> Boo
   memberships = list_memberships(fleet)
   var placement = copy start
   var cpu = sum_profiles(fleet, start, :cpu), memory = sum_profiles(fleet, start, :memory)
-  for wave in waves {
+  for at, wave in waves {
+    invariant placement == after_moves(start, joined(waves[..at]))
+      and is_well_formed(fleet, placement)
+    invariant are_exact(cpu, fleet, placement, :cpu)
+      and are_exact(memory, fleet, placement, :memory)
+    invariant every earlier in 0..at {
+      keeps_limits(waves[earlier], limits)
+        and is_safe_wave(fleet, after_moves(start, joined(waves[..earlier])), waves[earlier])
+    }
+
+    proof one_more_wave(fleet, start, waves, at)
+    if not moves_each_once(wave) { return false }
+    proof only_leavers_matter(fleet, placement, wave)
     is_safe = is_within(wave, limits)
-      and moves_each_once(wave)
-      and not follows_rival(memberships, wave)
+      and not follows_rival(memberships, fleet, wave)
       and all_fit(cpu, fleet, placement, wave, :cpu)
       and all_fit(memory, fleet, placement, wave, :memory)
+    prove is_safe == (keeps_limits(wave, limits) and is_safe_wave(fleet, placement, wave))
     if not is_safe { return false }
 
-    for move in wave {
+    spec before = placement
+    for made, move in wave {
+      invariant placement == after_moves(before, wave[..made]) and is_well_formed(fleet, placement)
+      invariant are_exact(cpu, fleet, placement, :cpu)
+        and are_exact(memory, fleet, placement, :memory)
+
+      prove is_allowed(fleet, placement, move)
       shift(edit cpu, fleet, placement, move, :cpu)
       shift(edit memory, fleet, placement, move, :memory)
       placement[move.machine] = move.to
@@ -38,7 +64,11 @@ fn is_within(wave: [Move], limits: Limits) -> Bool {
   claim result == keeps_limits(wave, limits)
 
   var parts = Map<Int, Int>()
-  for move in wave {
+  for at, move in wave {
+    invariant every host: Int {
+      (parts.get(host) else 0) == wave[..at].count(each => each.from == host or each.to == host)
+    }
+
     parts.increment(move.from)
     parts.increment(move.to)
   }
@@ -49,12 +79,16 @@ fn is_within(wave: [Move], limits: Limits) -> Bool {
 }
 
 fn moves_each_once(wave: [Move]) -> Bool {
-  claim result == every at, move in wave {
-    every earlier in 0..at { wave[earlier].machine != move.machine }
-  }
+  claim result == are_distinct(wave)
 
   var seen = Set<Int>()
-  for move in wave {
+  for at, move in wave {
+    invariant every machine: Int {
+      seen.has(machine) == any each in wave[..at] { each.machine == machine }
+    }
+
+    invariant are_distinct(wave[..at])
+
     if seen.has(move.machine) { return false }
     seen.add(move.machine)
   }
@@ -64,17 +98,33 @@ fn moves_each_once(wave: [Move]) -> Bool {
 
 // Whether a machine arrives where one of its group is leaving. Any other meeting would also happen
 // if the moves were made one at a time.
-fn follows_rival(memberships: Memberships, wave: [Move]) -> Bool {
-  proved require every move in wave { 0 <= move.machine < memberships.size }
-  claim result == any a in wave {
-    any b in wave {
-      a.to == b.from and any group in memberships[a.machine] { memberships[b.machine].has(group) }
-    }
+fn follows_rival(memberships: Memberships, fleet: Fleet, wave: [Move]) -> Bool {
+  proved require are_complete(memberships, fleet), are_distinct(wave)
+  proved require every move in wave {
+    0 <= move.machine < memberships.size and move.from != move.to
   }
 
+  claim result == meets_a_leaver(fleet, wave)
+
   var leaving = Set<(Int, Int)>()
-  for move in wave {
-    for group in memberships[move.machine] { leaving.add((group, move.from)) }
+  for at, move in wave {
+    invariant every group: Int {
+      every host: Int {
+        leaving.has((group, host)) == is_leaving(memberships, wave[..at], group, host)
+      }
+    }
+
+    for count, own in memberships[move.machine] {
+      invariant every group: Int {
+        every host: Int {
+          leaving.has((group, host))
+            == (is_leaving(memberships, wave[..at], group, host)
+              or (host == move.from and memberships[move.machine][..count].has(group)))
+        }
+      }
+
+      leaving.add((own, move.from))
+    }
   }
 
   wave.any(move => memberships[move.machine].any(group => leaving.has((group, move.to))))
@@ -82,11 +132,27 @@ fn follows_rival(memberships: Memberships, wave: [Move]) -> Bool {
 
 fn all_fit(loads: Loads, fleet: Fleet, placement: [Int], wave: [Move], resource: Resource) -> Bool {
   proved require is_well_formed(fleet, placement), are_exact(loads, fleet, placement, resource)
+  proved require every move in wave { is_possible(fleet, placement, move) }
   claim result == has_room_for(fleet, placement, wave, resource)
 
-  for host, arrivals in wave.group_by(move => move.to) {
+  by_host = wave.group_by(move => move.to)
+  for host, arrivals in by_host {
+    invariant every move in wave {
+      _rest.has(move.to) or fits_all(fleet, placement, wave, move.to, resource, fleet.hours())
+    }
+
     for hour, load in loads[host] {
+      invariant fits_all(fleet, placement, wave, host, resource, hour)
+
       added = arrivals.sum(move => Int(fleet.machines[move.machine].profile(resource)[hour]))
+      prove added == arriving(fleet, wave, host, hour, resource) by {
+        filter_sum(
+          wave,
+          move => move.to == host,
+          move => use_of(fleet, move.machine, hour, resource),
+        )
+      }
+
       if load + added > fleet.hosts[host].capacity(resource) { return false }
     }
   }
