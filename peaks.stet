@@ -10,6 +10,7 @@ import ./plan {
 import ./replay { replay }
 import ./search
 import ./wave_check { journeys_decide_all, may_run, only_reorders }
+import ./wave_harm { Stage, is_harmless, safe_wave_is_harmless }
 import ./wave_rules { are_workable, have_same_journeys, joined }
 import ./waves { schedule }
 
@@ -65,6 +66,15 @@ export fn rebalance(
       and are_workable(fleet, old placement, result.waves, limits)
   }
 
+  // Whichever moves of a wave are running, finished or failed, no harm is done.
+  claim if succeeds {
+    every at, wave in result.waves {
+      every stages: List<Stage> {
+        is_harmless(fleet, after_moves(old placement, joined(result.waves[..at])), wave, stages)
+      }
+    }
+  }
+
   // Waves only change the order. The search isn't told of them.
   spec proposed = search.propose(fleet, old placement, budget, goal)
   claim if succeeds and limits.per_host == 0 {
@@ -103,6 +113,14 @@ export fn rebalance(
     does_no_harm(fleet, placement, after_moves(placement, moves[..made]))
   } by {
     workable_moves_do_no_harm(fleet, placement, moves, made)
+  }
+
+  prove every at, wave in waves {
+    every stages: List<Stage> {
+      is_harmless(fleet, after_moves(placement, joined(waves[..at])), wave, stages)
+    }
+  } by {
+    safe_wave_is_harmless(fleet, after_moves(placement, joined(waves[..at])), wave, stages)
   }
 
   overloads = find_overloads(fleet, end)
