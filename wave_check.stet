@@ -1,5 +1,5 @@
-// Checks what waves need beyond being workable one move at a time. It shares nothing with the code
-// that fills them.
+// Checks what waves need beyond being workable one move at a time. Its sums are made afresh, and
+// not taken from the code that fills the waves.
 
 part proofs/wave_check
 
@@ -7,8 +7,8 @@ import ./apart { Memberships, are_complete, list_memberships }
 import ./fleet { Fleet, Resource, is_well_formed }
 import ./loads { Loads, are_exact, is_possible, shift, sum_profiles }
 import ./plan {
-  Limits, Move, Wave, after_moves, capacity_of, load_of, is_allowed, is_pinned, is_workable,
-  must_stay_apart, one_more_move, use_of,
+  Limits, Move, Wave, after_moves, capacity_of, is_pinned, is_workable, load_of, must_stay_apart,
+  one_more_move,
 }
 import ./wave_rules {
   are_workable, arriving, can_start, has_room_for, have_same_journeys, is_safe_wave, joined,
@@ -26,12 +26,6 @@ pub fn may_run(fleet: Fleet, start: [Int], waves: [Wave], limits: Limits) -> Boo
   for at, wave in waves {
     invariant placement == after_moves(start, joined(waves[..at]))
       and is_well_formed(fleet, placement)
-    invariant are_exact(cpu, fleet, placement, :cpu)
-      and are_exact(memory, fleet, placement, :memory)
-    invariant every earlier in 0..at {
-      keeps_limits(waves[earlier], limits)
-        and is_safe_wave(fleet, after_moves(start, joined(waves[..earlier])), waves[earlier])
-    }
 
     proof one_more_wave(fleet, start, waves, at)
     if not moves_each_once(wave) { return false }
@@ -40,6 +34,8 @@ pub fn may_run(fleet: Fleet, start: [Int], waves: [Wave], limits: Limits) -> Boo
       and not follows_rival(memberships, fleet, wave)
       and all_fit(cpu, fleet, placement, wave, :cpu)
       and all_fit(memory, fleet, placement, wave, :memory)
+
+    // The test above is exactly the rule, so good waves are never refused.
     prove is_safe == (keeps_limits(wave, limits) and is_safe_wave(fleet, placement, wave))
     if not is_safe { return false }
 
@@ -49,7 +45,6 @@ pub fn may_run(fleet: Fleet, start: [Int], waves: [Wave], limits: Limits) -> Boo
       invariant are_exact(cpu, fleet, placement, :cpu)
         and are_exact(memory, fleet, placement, :memory)
 
-      prove is_allowed(fleet, placement, move)
       shift(edit cpu, fleet, placement, move, :cpu)
       shift(edit memory, fleet, placement, move, :memory)
       placement[move.machine] = move.to
@@ -86,8 +81,6 @@ fn moves_each_once(wave: [Move]) -> Bool {
     invariant every machine: Int {
       seen.has(machine) == any each in wave[..at] { each.machine == machine }
     }
-
-    invariant are_distinct(wave[..at])
 
     if seen.has(move.machine) { return false }
     seen.add(move.machine)
@@ -145,13 +138,7 @@ fn all_fit(loads: Loads, fleet: Fleet, placement: [Int], wave: [Move], resource:
       invariant fits_all(fleet, placement, wave, host, resource, hour)
 
       added = arrivals.sum(move => Int(fleet.machines[move.machine].profile(resource)[hour]))
-      prove added == arriving(fleet, wave, host, hour, resource) by {
-        filter_sum(
-          wave,
-          move => move.to == host,
-          move => use_of(fleet, move.machine, hour, resource),
-        )
-      }
+      prove added == arriving(fleet, wave, host, hour, resource)
 
       if load + added > fleet.hosts[host].capacity(resource) { return false }
     }
@@ -164,5 +151,18 @@ fn all_fit(loads: Loads, fleet: Fleet, placement: [Int], wave: [Move], resource:
 pub fn only_reorders(a: [Move], b: [Move]) -> Bool {
   claim result == have_same_journeys(a, b)
 
-  a.group_by(move => move.machine) == b.group_by(move => move.machine)
+  list_journeys(a) == list_journeys(b)
+}
+
+fn list_journeys(moves: [Move]) -> Map<Int, List<Move>> {
+  claim every machine: Int {
+    journey = moves.filter(move => move.machine == machine)
+    if result.get(machine) is some(found) {
+      found == journey and found.size > 0
+    } else {
+      journey.size == 0
+    }
+  }
+
+  moves.group_by(move => move.machine)
 }

@@ -9,12 +9,8 @@ proof fn one_more_wave(fleet: Fleet, start: [Int], waves: [Wave], at: Int) {
   claim is_workable(fleet, before, waves[at])
   claim after_moves(start, joined(waves[..at + 1])) == after_moves(before, waves[at])
 
-  prove joined(waves[..at + 1]) == joined(waves[..at]) + waves[at]
-  prove joined(waves) == joined(waves[..at + 1]) + joined(waves[at + 1..]) by {
-    flat_map_join(waves[..at + 1], waves[at + 1..], wave => wave)
-  }
+  prove joined(waves) == joined(waves[..at + 1]) + joined(waves[at + 1..])
 
-  more_moves(fleet, start, joined(waves[..at + 1]), joined(waves[at + 1..]))
   more_moves(fleet, start, joined(waves[..at]), waves[at])
 }
 
@@ -28,10 +24,6 @@ proof fn more_moves(fleet: Fleet, start: [Int], first: [Move], rest: [Move]) {
     spec others = rest[..rest.size - 1]
     more_moves(fleet, start, first, others)
     one_more_move(fleet, start, first + others, last)
-    one_more_move(fleet, after_moves(start, first), others, last)
-    prove others + [last] == rest and first + others + [last] == first + rest
-  } else {
-    prove first + rest == first
   }
 }
 
@@ -92,7 +84,6 @@ proof fn only_leavers_matter(fleet: Fleet, placement: [Int], wave: [Move]) {
   prove every at, move in wave {
     is_possible(fleet, placement, move) and not is_pinned(fleet, move.machine)
   } by {
-    prove is_allowed(fleet, after_moves(placement, wave[..at]), move)
     partway(placement, wave, at, move.machine)
   }
 
@@ -103,7 +94,6 @@ proof fn only_leavers_matter(fleet: Fleet, placement: [Int], wave: [Move]) {
       }
     }
   } by {
-    prove is_allowed(fleet, after_moves(placement, wave[..at]), move)
     partway(placement, wave, at, other)
   }
 
@@ -112,7 +102,6 @@ proof fn only_leavers_matter(fleet: Fleet, placement: [Int], wave: [Move]) {
       if must_stay_apart(fleet, move.machine, wave[earlier].machine) { wave[earlier].to != move.to }
     }
   } by {
-    prove is_allowed(fleet, after_moves(placement, wave[..at]), move)
     partway(placement, wave, at, wave[earlier].machine)
   }
 }
@@ -132,7 +121,6 @@ pub proof fn journeys_decide_all(start: [Int], a: [Move], b: [Move]) {
 
   prove every move in a { b.has(move) } by {
     prove a.filter(each => each.machine == move.machine).has(move)
-    prove b.filter(each => each.machine == move.machine).has(move)
   }
 }
 
@@ -144,8 +132,5 @@ proof fn ends_with_journey(start: [Int], moves: [Move], machine: Int) {
   claim after_moves(start, moves)[machine]
     == if journey.last() is some(last) { last.to } else { start[machine] }
 
-  if moves.last() is some(last) {
-    ends_with_journey(start, moves[..moves.size - 1], machine)
-    filter_join(moves[..moves.size - 1], [last], move => move.machine == machine)
-  }
+  if moves.last() is some(last) { ends_with_journey(start, moves[..moves.size - 1], machine) }
 }
