@@ -4,7 +4,7 @@ A library, written in Stet and called from Go, that places virtual machines on h
 loads. Given each machine's processor and memory use by hour, the hosts' capacities and the current
 placement, it ends overloads by fitting one machine's peaks into others' valleys, with as few moves
 as it can find. It rewrites the placement, lists the moves in a safe order, and reports the overloads
-that remain.
+that remain. If you ask, it also groups the moves into waves that can run side by side.
 
 ## Build it and try it
 You need Stet, Go 1.23 or later, and a C compiler for cgo.
@@ -13,6 +13,7 @@ You need Stet, Go 1.23 or later, and a C compiler for cgo.
     cd hosts/go
     go run ./demo
     go run ./demo -machines 2000 -hosts 100 -fill 0.6 -budget 1000 -consolidate
+    go run ./demo -machines 2000 -hosts 100 -fill 0.6 -budget 1000 -consolidate -per-host 2 -at-once 50
     go test ./...
 
 To use it in your own module, once it's built:
@@ -42,8 +43,9 @@ fmt.Printf("%+v %v\n", plan, placement)
 // Output: {Moves:[{Machine:1 From:0 To:1}] Overloads:[] Waves:[]} [0 1 1]
 ```
 
-- Make the moves in order, each after the one before has finished. It's safe to stop partway. If one
-  fails, don't skip it, since later moves may need its room: plan again from where the machines are.
+- Without waves, make the moves in order, each after the one before has finished. It's safe to stop
+  partway. If one fails, don't skip it, since later moves may need its room: plan again from where the
+  machines are.
 - Amounts are `uint32` in units of your choice, such as millicores and MiB. Profiles may cover any
   number of hours, as long as all cover the same.
 - `Budget: 0` only reports overloads. `Consolidate: true` spends what's left of the budget on
@@ -51,6 +53,22 @@ fmt.Printf("%+v %v\n", plan, placement)
 - A malformed request gives `ErrInvalid`. If the library runs out of memory or meets a bug, you get
   `ErrStopped`. Either way the placement is left as it was. The library sets no limit of its own on
   memory, so if Go runs out first, or the system kills the process for using too much, that ends it as usual.
+
+### Run moves side by side
+Set `PerHost`, and the plan also has `Waves`. A wave's moves start together and finish in any order.
+Start the next wave when all of them have finished.
+
+**If a move fails, let its wave end, and plan again from where the machines are.** Don't start the next
+wave, since it may need the room that the failed move was to leave.
+
+- `PerHost` is the most moves of one wave that a host may take part in, leaving and arriving counted
+  together. With 0, the default, no waves are planned.
+- `AtOnce` is the most moves in one wave, and 0 means no limit. A negative value of either, or `AtOnce`
+  above 0 with `PerHost` 0, gives `ErrInvalid`.
+- Waves change only the order of the moves. `Moves` is then the waves joined in order.
+- A migrating machine counts in full on both hosts, so the room that it leaves is free from the next wave.
+- No move waits idly, so one may overtake another. Where moves compete for a place, the one that's first
+  without waves is favored, so relief comes before consolidation. The waves may not be the fewest possible.
 
 ## What's proved, and what's tested
 These are proved of every plan that the Stet library returns:
@@ -68,9 +86,18 @@ These are proved of every plan that the Stet library returns:
 It's also proved that:
 - A request is refused just when it's malformed, and then nothing is changed.
 - The search only proposes moves that keep the rules, and joining two moves keeps them too. Each plan is
-  still counted and replayed before it's returned, but those checks are proved to pass.
+  still counted and replayed before it's returned. Without waves, those checks are proved to pass.
 - In any fleet, an attempt to empty a host either empties it or is wholly taken back, and sends nothing
   to a host that was empty when that round of consolidation began.
+
+The code that fills the waves isn't proved. Its answer is checked on every call, and a bad one would give
+`ErrStopped`. It's proved that waves which pass that check keep the first list above, and that:
+- Whichever moves of a wave are running, finished or failed, no destination is overloaded in any hour,
+  and no machines marked to stay apart have been brought together.
+- No wave is empty, exceeds either limit or moves a machine twice, and the waves joined in order are the
+  list of moves.
+- Each machine makes the same moves as without waves, in the same order. The final placement and the
+  report are the same too.
 
 The proofs are about calls that return, and stop at the Stet library's edge. These are only tested:
 - **That the search ends, and doesn't panic.** Plans are compared with a plain model on drawn fleets of
@@ -83,9 +110,13 @@ The proofs are about calls that return, and stop at the Stet library's edge. The
 - **That consolidation** leaves no host that one other could take over whole, given the budget. Also that
   it takes a machine from a host that stays in use only to make room for another, and never leaves more
   hosts overloaded than a plan without it.
+- **That waves are found, and are good ones:** that they pass their check, that no move could be in an
+  earlier wave, that the first move is favored, and that a wave's moves keep their order, as all do with
+  `AtOnce` 1. They're compared with a plain model, on drawn plans and on random lists of moves. Of two
+  moves to the same host, the later one may rarely get the room (NOTES.md), so only fixed cases test that.
 - **The Go package,** which converts the arguments and the result. Its tests carry out plans for up to
-  100,000 machines, and for loads past 2^32. They check the moves and the report with their own sums,
-  and that callers at the same time get the same plan.
+  100,000 machines, and for loads past 2^32. They check the moves, the waves and the report with their own
+  sums, and that callers at the same time get the same plan.
 - **That `ErrStopped` leaves the placement as it was.** The tests have the library run out of memory
   at many points of a call, and link a stand-in that spoils the placement and then panics.
 
@@ -103,6 +134,10 @@ all processors in use in the busiest hour. A call can't be canceled.
 | 100,000 | 5,000 | 24 | 110% | 2,174 of 4,094 hosts cleared | 10 s |
 | 1,000,000 | 50,000 | 24 | 90% | 22,409 hosts cleared by 33,730 moves | 31 s |
 
+Waves add about 0.1 s to the 35,622 moves of the fourth row, which take 16 waves with `PerHost` 2. With
+168 hours they add about half a second. Tests hold them to two seconds on plans where a few hosts have all
+the moves.
+
 Each machine that's tried is compared with every host, so the time grows with both counts. Consolidating
 100,000 machines from 25,000 hosts takes 50 s. The slowest fleet that's known is a chain, in which each
 host can only be cleared once the next has been. That time grows with the cube of its length, and 4,000
@@ -113,10 +148,12 @@ hosts take a minute.
 |-|-|
 | peaks.stet | The one export, and its claims |
 | fleet.stet, plan.stet, harm.stet | The request, the answer, and the rules that the claims use |
-| loads.stet, apart.stet, replay.stet | The proved sums, report and check |
+| wave_rules.stet, wave_harm.stet | The rules for waves |
+| loads.stet, apart.stet, replay.stet, wave_check.stet | The proved sums, report and checks |
 | search.stet, relief.stet, consolidate.stet | Which hosts the search works on, and in what order |
 | evict.stet, excess.stet, cover.stet, shortcuts.stet | Which machines move, and how room is made |
 | board.stet, room.stet, leeway.stet | The search's working state, where a machine fits best, and where room could be made |
-| proofs/ | Lemmas for board.stet and shortcuts.stet, and proofs that `stet prove` saved |
+| waves.stet, queue.stet | Which moves go in which wave |
+| proofs/ | Lemmas for board.stet, shortcuts.stet and wave_check.stet, and proofs that `stet prove` saved |
 | hosts/go | The Go package, its tests and the demo |
 | hosts/buggy.stet | A library that panics, for test/buggy.sh |
