@@ -1,15 +1,9 @@
 # Notes
 
 ## Open questions about the spec
-- **Should a move be held back for an earlier one that can't start yet?** Taken as no, unless it would
-  take room that the earlier one needs. Moves compete for the wave that's being filled, and one that
-  can't go in it doesn't compete. So a move of consolidation may run before a move of relief that's
-  waiting. It may even use spare room on the same host, so that the relief also waits for a departure
-  from there. Keeping that room free would speed some relief, and delay other moves.
-- **Must the first of two moves to one host always get the room?** Taken as nearly always. If the first
-  is held back for a still earlier move, a later and smaller one may get in, and it keeps its place even
-  if the room turns out not to be needed. That's about one plan in tens of thousands on small crowded
-  fleets. Every other rule for waves still holds there.
+- **What becomes of a marked host that holds a pinned machine?** The ticket moves every machine off a
+  marked host, but a pinned machine stays put. Taken as: the pin wins, and the host isn't in `Drained`.
+  Its other machines still leave, since each is progress, but after those of hosts that can be emptied.
 
 ## Rules that must always hold
 1. No move overloads its destination in any hour, even partway through the list.
@@ -25,6 +19,10 @@
    `AtOnce` counts the wave's moves.
 9. Asking for waves never adds, drops or alters a move, and never changes the final placement or the
    report. The waves, joined in order, are the list of moves, so rules 1 to 6 hold of that order too.
+10. No move goes to a host that's marked `Drain`, even partway through the list.
+11. `Drained` lists exactly the marked hosts that end up with no machine, in rising order. That includes
+    any that were empty already, whatever the budget.
+12. Draining changes neither the plan nor the speed of a request with no marked host.
 
 ## Other rules
 - A load that equals the capacity isn't an overload.
@@ -36,21 +34,33 @@
   any hour fits there, so it may stay, or even be sent there while the host still holds others.
 - A profile with no hours is refused, since a machine of unknown load would seem to fit anywhere.
 - A machine that's listed twice in one group isn't kept apart from itself.
-- Fewer overloaded hosts count first, then less overload in total, then (when consolidating) fewer
-  hosts in use, and then fewer moves. Processor and memory are compared as shares of the fleet's total.
+- Fewer overloaded hosts count first, then less overload in total, then more drained hosts, then fewer
+  machines on marked hosts, then (when consolidating) fewer hosts in use, and then fewer moves. Processor
+  and memory are compared as shares of the fleet's total.
 - So a small budget goes to the hosts that take the fewest moves to clear, and the worst of those
   first. What's left lessens the overloads that can't be ended.
 - While budget remains, the search never stops if one more allowed move would lessen an overload.
 - A machine may be listed in more than one move, and each counts against the budget.
 - A machine goes to the host whose peaks it raises least, and to an empty host only as a last resort,
   unless another choice gives a better plan.
-- Consolidation is optional. By default, a fleet with no overload is left alone.
+- Consolidation is optional. By default, a fleet with no overload and nothing to drain is left alone.
 - Consolidation empties a host wholly or leaves it alone, and never starts using an empty one.
   A host that stays in use may still take machines, and give some up to make room for them. Relieving
   an overload may start using an empty host, and consolidation may then add to it.
 - Consolidation tries every host that holds no pinned machine, however many others can't be emptied.
 - Asking for consolidation never leaves more hosts overloaded than not asking would.
 - The same request always gets the same plan. The search's effort is bounded by counts, not by time.
+
+### Draining
+- Every machine that may leave a marked host is moved off it, idle ones too, even if nothing is overloaded
+  and consolidation isn't asked for.
+- Destinations are chosen, and room is made, as for an overload. So a drain may start using an empty host.
+- The budget goes to overloads first, then to draining, and then to consolidation.
+- Draining starts with the marked hosts that take the fewest moves to empty, counting the moves that make
+  room. Hosts that the search can't empty with any budget come last.
+- A drain needn't finish in one plan. Where it can't, the machines that need no room made leave first.
+- While budget remains, the search never stops if one more allowed move would take a machine off a marked
+  host.
 
 ### Waves
 - A wave's moves start together and finish in any order. The next wave starts when all have finished.
@@ -63,8 +73,11 @@
 - No move could be put in an earlier wave, with the others left where they are, and still keep these
   rules and both limits. So a move may overtake one that's listed before it.
 - Where moves compete for a place in a wave, the one that comes first without waves gets it (but see
-  the open questions). Within a wave, moves keep that order too. With `AtOnce` 1, the order is the same
+  the known limits). Within a wave, moves keep that order too. With `AtOnce` 1, the order is the same
   as without waves.
+- A move isn't held back for an earlier one that can't start yet, unless it would take room that the
+  earlier one needs. So a move of draining or consolidation may run before a move of relief that's
+  waiting. It may even use spare room on the same host, so that the relief also waits for a departure.
 - Whatever the limits, waves add at most two seconds to a plan of 35,000 moves for 100,000 machines.
 
 ## Known limits, which the owner has accepted
@@ -75,3 +88,6 @@
 - A later move can make an earlier one needless, and the earlier one stays in the list. On small crowded
   fleets that's about one move in 1,600.
 - The waves may not be the fewest possible.
+- Of two moves to one host, the later may get the room in a wave, if the first was held back for a still
+  earlier move. That's about one plan in tens of thousands on small crowded fleets. Every other rule for
+  waves still holds there.
