@@ -310,6 +310,7 @@ pub fn Board.allows(self, machine: Int, host: Int) -> Bool {
   proof rooms_decide(self, machine, host)
   not uses.is_pinned
     and host != @placement[machine]
+    and not @fleet.hosts[host].is_draining
     and state.cpu.rise(uses.cpu) <= state.cpu.least
     and state.memory.rise(uses.memory) <= state.memory.least
     and not meets_rival(@memberships, @fleet, @placement, machine, host)
@@ -350,7 +351,7 @@ pub fn Board.best_host(self, machine: Int) -> Int? {
     var cpu = state.cpu.rise_at_own_peak(uses.cpu)
     var memory = state.memory.rise_at_own_peak(uses.memory)
     if @fit_that_beats(best_fit, state, cpu, memory) is none { continue }
-    if state.is_closed or is_barred[host] { continue }
+    if state.is_closed or is_barred[host] or @fleet.hosts[host].is_draining { continue }
 
     cpu = max(cpu, state.cpu.rise_at(uses.cpu, peaks.cpu))
     memory = max(memory, state.memory.rise_at(uses.memory, peaks.memory))
@@ -411,7 +412,7 @@ pub fn Board.nearest_hosts(self, machine: Int, count: Int) -> List<Int> {
 
     lack = @weigh(state.cpu.lack(uses.cpu, peaks.cpu), state.memory.lack(uses.memory, peaks.memory))
     if nearest.size == count and lack >= nearest[count - 1].0 { continue }
-    if not @leeways[host].holds(uses) { continue }
+    if has.is_draining or not @leeways[host].holds(uses) { continue }
     nearest.insert(nearest.partition_point(each => each.0 <= lack), (lack, host))
     nearest.truncate(count)
   }

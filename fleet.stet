@@ -6,8 +6,9 @@ pub type Resource = cpu | memory
 // A machine's use in each hour. The units are the caller's, such as millicores and MiB.
 pub data Machine { cpu: List<u32>, memory: List<u32>, is_pinned: Bool = false }
 
-// A host's capacity, in the same units.
-pub data Host { cpu: u32, memory: u32 }
+// A host's capacity, in the same units. One that's marked as draining takes nothing, and is to be
+// emptied.
+pub data Host { cpu: u32, memory: u32, is_draining: Bool = false }
 
 pub data Fleet {
   machines: List<Machine>,

@@ -40,7 +40,7 @@ pub fn overloaded_hosts(fleet: Fleet, placement: [Int]) -> Int {
 
 // The placement after a move, or none if the move breaks a rule.
 pub fn moved(fleet: Fleet, placement: [Int], move: Move) -> List<Int>? {
-  if fleet.machines[move.machine].is_pinned { return none }
+  if fleet.machines[move.machine].is_pinned or fleet.hosts[move.to].is_draining { return none }
   if placement[move.machine] != move.from or move.from == move.to { return none }
   for group in fleet.apart {
     if group.has(move.machine) and group.any(other => placement[other] == move.to) { return none }

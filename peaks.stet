@@ -4,7 +4,7 @@ import ./fleet { Fleet, Problem, is_well_formed }
 import ./harm { does_no_harm, workable_moves_do_no_harm }
 import ./loads { find_overloads }
 import ./plan {
-  Goal, Limits, Plan, Wave, after_moves, has_no_overload, is_exact_report, is_workable,
+  Goal, Limits, Plan, Wave, after_moves, has_no_overload, is_draining, is_exact_report, is_workable,
   no_move_helps, no_move_frees_a_host, only_consolidates,
 }
 import ./replay { replay }
@@ -34,6 +34,11 @@ export fn rebalance(
   claim if succeeds { is_workable(fleet, old placement, result.moves) }
   claim if succeeds { placement == after_moves(old placement, result.moves) }
   claim if succeeds { is_exact_report(fleet, placement, result.overloads) }
+
+  // No move goes to a draining host, even partway through the list.
+  claim if succeeds {
+    every move in result.moves { not is_draining(fleet, move.to) }
+  }
 
   // It doesn't give up while it has budget left, and one more move would lessen an overload.
   claim if succeeds {

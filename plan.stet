@@ -126,8 +126,8 @@ pub spec fn after_moves(start: [Int], moves: [Move]) -> [Int] {
   after_move(after_moves(start, moves[..moves.size - 1]), last)
 }
 
-// The machine isn't pinned, and goes from where it is to another host. There it meets none that it
-// must stay apart from, and leaves no hour overloaded.
+// The machine isn't pinned, and goes from where it is to another host, which isn't draining. There
+// it meets none that it must stay apart from, and leaves no hour overloaded.
 pub spec fn is_allowed(fleet: Fleet, placement: [Int], move: Move) -> Bool {
   placement.size == fleet.machines.size
     and 0 <= move.machine < placement.size
@@ -135,6 +135,7 @@ pub spec fn is_allowed(fleet: Fleet, placement: [Int], move: Move) -> Bool {
     and move.from == placement[move.machine]
     and move.to != move.from
     and 0 <= move.to < fleet.hosts.size
+    and not fleet.hosts[move.to].is_draining
     and (every other in 0..placement.size {
       if must_stay_apart(fleet, move.machine, other) { placement[other] != move.to }
     })
@@ -151,6 +152,10 @@ pub spec fn may_go(fleet: Fleet, placement: [Int], machine: Int, to: Int) -> Boo
 
 pub spec fn is_pinned(fleet: Fleet, machine: Int) -> Bool {
   0 <= machine < fleet.machines.size and fleet.machines[machine].is_pinned
+}
+
+pub spec fn is_draining(fleet: Fleet, host: Int) -> Bool {
+  0 <= host < fleet.hosts.size and fleet.hosts[host].is_draining
 }
 
 // Each move is allowed once those before it have been made.

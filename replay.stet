@@ -25,6 +25,7 @@ pub fn replay(fleet: Fleet, start: [Int], moves: [Move]) -> List<Int>? {
       and move.from == placement[move.machine]
       and move.to != move.from
       and 0 <= move.to < fleet.hosts.size
+      and not fleet.hosts[move.to].is_draining
       and not meets_rival(memberships, fleet, placement, move.machine, move.to)
       and has_room(cpu, fleet, placement, move, :cpu)
       and has_room(memory, fleet, placement, move, :memory)

@@ -22,6 +22,12 @@ test "an overloaded host takes nothing, even in its quiet hours" {
   expect replay(fleet, [0, 1], [move(0, 0, 1)]) is none
 }
 
+test "a draining host takes nothing, even an idle machine that moves on" {
+  fleet = Fleet { machines: [using([0])], hosts: hosts_of([10, 10, 10], draining: [1]) }
+  expect replay(fleet, [0], [move(0, 0, 1), move(0, 1, 2)]) is none
+  expect replay(fleet, [1], [move(0, 1, 2)]) == [2]
+}
+
 test "machines that must stay apart don't meet, even briefly" {
   fleet = Fleet {
     machines: [using([1]), using([1])],

@@ -412,3 +412,24 @@ test "a budget of one move clears a host if any one move would, however many mac
 
   expect cleared > 20
 }
+
+test "relief passes over a draining host, as a destination and as a place to make room" {
+  // Each of the last 12 hosts has room for machine 1, and would be nearer than host 1.
+  fleet = Fleet {
+    machines: [pinned([7]), using([7]), using([4])],
+    hosts: hosts_of([10, 10, 4] + List.filled(12, u32(10)), List.filled_by(12, at => 3 + at)),
+  }
+
+  expect propose(fleet, [0, 0, 1], 9) == [move(2, 1, 2), move(1, 0, 1)]
+}
+
+test "a swap doesn't park a machine on a draining host" {
+  machines = [using([6, 1]), using([0, 9]), pinned([7, 0]), pinned([4, 1])]
+  fleet = Fleet { machines, hosts: hosts_of([10, 10, 8], draining: [2]) }
+  expect propose(fleet, [0, 1, 0, 1], 9).is_empty()
+}
+
+test "consolidation sends nothing to a draining host, even one that has to stay in use" {
+  fleet = Fleet { machines: [pinned([1]), using([1])], hosts: hosts_of([10, 10], draining: [0]) }
+  expect propose(fleet, [0, 1], 9, :consolidate).is_empty()
+}

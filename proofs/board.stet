@@ -74,6 +74,7 @@ proof fn rooms_decide(board: Board, machine: Int, host: Int) {
   claim may_go(board.fleet, board.placement, machine, host)
     == (not uses.is_pinned
       and host != board.placement[machine]
+      and not board.fleet.hosts[host].is_draining
       and not holds_rival(board.fleet, board.placement, host, machine)
       and (every hour, amount in uses.cpu { amount <= state.cpu.by_hour[hour] })
       and every hour, amount in uses.memory { amount <= state.memory.by_hour[hour] })

@@ -82,7 +82,7 @@ func lendFleet(pins *runtime.Pinner, fleet Fleet) C.peaks_Fleet {
 
 	hosts := make([]C.peaks_Host, len(fleet.Hosts))
 	for i, each := range fleet.Hosts {
-		hosts[i] = C.peaks_Host{cpu: C.uint32_t(each.CPU), memory: C.uint32_t(each.Memory)}
+		hosts[i] = C.peaks_Host{cpu: C.uint32_t(each.CPU), memory: C.uint32_t(each.Memory), is_draining: C.bool(each.Drain)}
 	}
 
 	groups := make([]C.peaks_IntList, len(fleet.Apart))

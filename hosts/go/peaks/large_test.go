@@ -65,6 +65,9 @@ func planAndAudit(t *testing.T, fleet peaks.Fleet, placement []int, options peak
 		if fleet.Machines[move.Machine].Pinned || !residents[move.From][move.Machine] {
 			t.Fatalf("%+v takes a machine that's pinned or elsewhere", move)
 		}
+		if fleet.Hosts[move.To].Drain {
+			t.Fatalf("%+v goes to a marked host", move)
+		}
 		for _, group := range groups[move.Machine] {
 			if slices.ContainsFunc(group, func(other int) bool { return residents[move.To][other] }) {
 				t.Fatalf("%+v brings rivals together", move)

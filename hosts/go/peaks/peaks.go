@@ -18,6 +18,8 @@ type Machine struct {
 // Host is a host's capacity, in the same units.
 type Host struct {
 	CPU, Memory uint32
+	// Drain marks a host that's to be emptied. It takes nothing, and its pinned machines stay.
+	Drain bool
 }
 
 // Fleet is all that the controller knows, apart from where the machines are.
