@@ -40,7 +40,7 @@ if err != nil {
 	log.Fatal(err)
 }
 fmt.Printf("%+v %v\n", plan, placement)
-// Output: {Moves:[{Machine:1 From:0 To:1}] Overloads:[] Waves:[]} [0 1 1]
+// Output: {Moves:[{Machine:1 From:0 To:1}] Overloads:[] Waves:[] Drained:[]} [0 1 1]
 ```
 
 - Without waves, make the moves in order, each after the one before has finished. It's safe to stop

@@ -38,6 +38,11 @@ pub fn overloaded_hosts(fleet: Fleet, placement: [Int]) -> Int {
   Set.of(overloads_of(fleet, placement).map(each => each.host)).size
 }
 
+pub fn drained_hosts(fleet: Fleet, placement: [Int]) -> List<Int> {
+  hosts = List.filled_by(fleet.hosts.size, host => host)
+  hosts.filter(host => fleet.hosts[host].is_draining and not placement.has(host))
+}
+
 // The placement after a move, or none if the move breaks a rule.
 pub fn moved(fleet: Fleet, placement: [Int], move: Move) -> List<Int>? {
   if fleet.machines[move.machine].is_pinned or fleet.hosts[move.to].is_draining { return none }

@@ -1,11 +1,12 @@
 // Places virtual machines on hosts by their hourly loads.
 
+import ./drain { find_drained }
 import ./fleet { Fleet, Problem, is_well_formed }
 import ./harm { does_no_harm, workable_moves_do_no_harm }
 import ./loads { find_overloads }
 import ./plan {
   Goal, Limits, Plan, Wave, after_moves, has_no_overload, is_draining, is_exact_report, is_workable,
-  no_move_helps, no_move_frees_a_host, only_consolidates,
+  lists_drained, no_move_helps, no_move_frees_a_host, only_consolidates,
 }
 import ./replay { replay }
 import ./search
@@ -34,6 +35,7 @@ export fn rebalance(
   claim if succeeds { is_workable(fleet, old placement, result.moves) }
   claim if succeeds { placement == after_moves(old placement, result.moves) }
   claim if succeeds { is_exact_report(fleet, placement, result.overloads) }
+  claim if succeeds { lists_drained(fleet, placement, result.drained) }
 
   // No move goes to a draining host, even partway through the list.
   claim if succeeds {
@@ -129,6 +131,7 @@ export fn rebalance(
   }
 
   overloads = find_overloads(fleet, end)
+  drained = find_drained(fleet, end)
   placement.copy_from(end)
-  Plan { moves, overloads, waves }
+  Plan { moves, overloads, waves, drained }
 }

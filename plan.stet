@@ -34,6 +34,8 @@ pub data Plan {
   overloads: List<Overload>,
   // If they were asked for, the same moves in the same order, in sets that may run side by side.
   waves: List<Wave>,
+  // The draining hosts that are empty after the last move, in rising order.
+  drained: List<Int>,
 }
 
 // How much of a resource a machine uses in an hour.
@@ -105,6 +107,13 @@ pub spec fn is_exact_report(fleet: Fleet, placement: [Int], overloads: [Overload
         }
       }
     }
+}
+
+// The list has every draining host that holds no machine, in rising order, and nothing else.
+pub spec fn lists_drained(fleet: Fleet, placement: [Int], hosts: [Int]) -> Bool {
+  (every host: Int {
+    hosts.has(host) == (is_draining(fleet, host) and not placement.has(host))
+  }) and every i in 1..hosts.size { hosts[i - 1] < hosts[i] }
 }
 
 pub spec fn must_stay_apart(fleet: Fleet, a: Int, b: Int) -> Bool {

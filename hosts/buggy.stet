@@ -15,5 +15,5 @@ export fn rebalance(
   // If the panic were certain, the optimizer would drop these writes.
   for edit host in placement { host -= budget }
   if placement.any(host => host < 0) { panic("a planted bug") }
-  Plan { moves: [], overloads: [], waves: [] }
+  Plan { moves: [], overloads: [], waves: [], drained: [] }
 }

@@ -126,6 +126,9 @@ func readPlan(from *C.peaks_Plan) Plan {
 			Capacity: int64(each.capacity),
 		})
 	}
+	for _, host := range unsafe.Slice(from.drained.data, from.drained.size) {
+		plan.Drained = append(plan.Drained, int(host))
+	}
 	return plan
 }
 

@@ -24,5 +24,5 @@ func ExampleRebalance() {
 		log.Fatal(err)
 	}
 	fmt.Printf("%+v %v\n", plan, placement)
-	// Output: {Moves:[{Machine:1 From:0 To:1}] Overloads:[] Waves:[]} [0 1 1]
+	// Output: {Moves:[{Machine:1 From:0 To:1}] Overloads:[] Waves:[] Drained:[]} [0 1 1]
 }

@@ -86,8 +86,15 @@ func planAndAudit(t *testing.T, fleet peaks.Fleet, placement []int, options peak
 		}
 	}
 	var remaining []peaks.Overload
-	for host := range fleet.Hosts {
+	var drained []int
+	for host, each := range fleet.Hosts {
 		remaining = append(remaining, overloadsOn(fleet, host, residents[host])...)
+		if each.Drain && len(residents[host]) == 0 {
+			drained = append(drained, host)
+		}
+	}
+	if !slices.Equal(plan.Drained, drained) {
+		t.Fatalf("hosts %v are listed as drained, but %v are", plan.Drained, drained)
 	}
 	if !slices.Equal(plan.Overloads, remaining) {
 		t.Fatalf("the %d overloads in the report aren't the %d that remain", len(plan.Overloads), len(remaining))

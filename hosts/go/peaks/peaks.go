@@ -73,6 +73,9 @@ type Plan struct {
 	// order. The next starts when all have finished. If a move fails, let its wave end, and then
 	// plan again from where the machines are.
 	Waves [][]Move
+	// Drained lists the marked hosts that are empty after the last move, in rising order, including
+	// any that were empty already. It only holds once every move has succeeded.
+	Drained []int
 }
 
 var (
