@@ -1,7 +1,7 @@
 import ./model
 import ./peaks { rebalance }
 import ./plan { Goal, Limits, Overload, Plan }
-import ./samples { hosts_of, using }
+import ./samples { hosts_of, move, pinned, using }
 
 // Plans, and checks the moves and both reports against the model.
 fn plan_for(
@@ -35,4 +35,71 @@ test "in a fleet with no machines, every draining host is listed" {
   fleet = Fleet { machines: [], hosts: hosts_of([9, 9, 9], draining: [0, 2]) }
   var placement = List<Int>()
   expect rebalance(fleet, edit placement, 9).drained == [0, 2]
+}
+
+test "an idle machine leaves too, though nothing is overloaded" {
+  var fleet = Fleet {
+    machines: [using([3]), using([0]), using([4])],
+    hosts: hosts_of([10, 10], draining: [0]),
+  }
+
+  plan = plan_for(fleet, [0, 0, 1])
+  expect plan.moves == [move(0, 0, 1), move(1, 0, 1)] and plan.drained == [0]
+  fleet.hosts[0].is_draining = false
+  expect plan_for(fleet, [0, 0, 1]) == Plan { moves: [], overloads: [], waves: [], drained: [] }
+}
+
+test "room is made for a drain, in an earlier wave" {
+  fleet = Fleet { machines: [using([8]), using([3])], hosts: hosts_of([10, 10, 4], draining: [0]) }
+  (a, b) = (move(1, 1, 2), move(0, 0, 1))
+  expected = Plan { moves: [a, b], overloads: [], waves: [], drained: [0] }
+  expect plan_for(fleet, [0, 1]) == expected
+  expect plan_for(fleet, [0, 1], limits: Limits { per_host: 2 })
+    == Plan { ..expected, waves: [[a], [b]] }
+}
+
+test "overloads get the budget before a drain does" {
+  machines = [using([9]), using([4]), using([2])]
+  fleet = Fleet { machines, hosts: hosts_of([10, 10, 6], draining: [1]) }
+  (short, full) = (plan_for(fleet, [0, 0, 1], 1), plan_for(fleet, [0, 0, 1], 2))
+  expect short.moves == [move(1, 0, 2)] and short.drained.is_empty()
+  expect full.moves == [move(1, 0, 2), move(2, 1, 2)] and full.drained == [1]
+}
+
+test "a drain gets the budget before consolidation does" {
+  machines = [using([5]), using([1]), using([2])]
+  fleet = Fleet { machines, hosts: hosts_of([20, 1, 8], draining: [0]) }
+  budget = each(1, 9)
+  plan = plan_for(fleet, [0, 1, 2], budget, :consolidate)
+  expect plan.moves == [move(0, 0, 2), move(1, 1, 2)].first_items(budget) and plan.drained == [0]
+}
+
+test "a drained machine's peak goes into a valley, or else to an empty host" {
+  (noon, to) = each((1, 2), (4, 3))
+  machines = [using([7, 1]), using([7, 1]), using([u32(noon), 7])]
+  plan = plan_for(Fleet { machines, hosts: hosts_of([10, 10, 10, 10], draining: [0]) }, [0, 1, 2])
+  expect plan.moves == [move(0, 0, to)] and plan.drained == [0]
+}
+
+test "a machine that's pinned, too large or kept out by a rival stays, and the others leave" {
+  (stayer, rival) = each((pinned([1]), 0), (using([11]), 0), (using([2]), 2))
+  fleet = Fleet {
+    machines: [stayer, using([1]), using([1])],
+    hosts: hosts_of([20, 10], draining: [0]),
+    apart: [[0, rival]],
+  }
+
+  plan = plan_for(fleet, [0, 0, 1], 9, each(Goal.all))
+  expect plan.moves == [move(1, 0, 1)] and plan.drained.is_empty()
+}
+
+test "room is made for a drain two deep, or by many moves" {
+  machines = [using([9]), using([6]), using([4])]
+  deep = Fleet { machines, hosts: hosts_of([9, 9, 6, 4], draining: [0]) }
+  expect plan_for(deep, [0, 1, 2]).moves == [move(2, 2, 3), move(1, 1, 2), move(0, 0, 1)]
+  expect plan_for(deep, [0, 1, 2], 2).moves.is_empty()
+
+  wide = Fleet { ..deep, machines: machines[..2] + List.filled(4, using([1])) }
+  expect plan_for(wide, [0, 1, 2, 2, 2, 2], 6).drained == [0]
+  expect plan_for(wide, [0, 2, 1, 1, 1, 1], 5).drained == [0]
 }

@@ -15,8 +15,8 @@ import ./wave_harm { Stage, is_harmless, safe_wave_is_harmless }
 import ./wave_rules { are_workable, have_same_journeys, joined }
 import ./waves { schedule }
 
-// Plans at most `budget` moves that relieve the fleet's overloads. The placement has each machine's
-// host, and is rewritten to what it will be after those moves.
+// Plans at most `budget` moves that relieve the fleet's overloads and empty its draining hosts. The
+// placement has each machine's host, and is rewritten to what it will be after those moves.
 export fn rebalance(
   fleet: Fleet,
   edit placement: [Int],

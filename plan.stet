@@ -5,9 +5,9 @@ import ./fleet { Fleet, Resource }
 
 // What the budget is spent on.
 pub type Goal =
-  // Only on overloads.
+  // On overloads first, and then on the draining hosts.
   | relieve
-  // On overloads first, and then on emptying hosts.
+  // On those first, and then on emptying other hosts.
   | consolidate
 
 // How many moves may run side by side.

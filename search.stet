@@ -3,6 +3,7 @@
 import random
 import ./board { Board, stays_calm }
 import ./consolidate
+import ./drain
 import ./evict { stamina }
 import ./fleet { Fleet, is_well_formed }
 import ./plan {
@@ -28,11 +29,11 @@ pub fn propose(fleet: Fleet, placement: [Int], budget: Int, goal: Goal = :reliev
   claim respects_calm(fleet, placement, result, goal)
 
   if fleet.machines.is_empty() or budget == 0 { return [] }
-  var board = Board.new(fleet, placement), later_dead_ends = 0
-  search(edit board, budget, goal, edit later_dead_ends)
+  var board = Board.new(fleet, placement), later = LaterDeadEnds {}
+  search(edit board, budget, goal, edit later)
 
   // Without a dead end, each host got its first choice of machines to send away.
-  if board.dead_ends + later_dead_ends == 0 { return board.moves }
+  if board.dead_ends + later.draining + later.consolidating == 0 { return board.moves }
 
   var best = board.moves, best_score = score(board, goal)
   var rng = random.new(0)  // The same request always gets the same plan.
@@ -42,7 +43,7 @@ pub fn propose(fleet: Fleet, placement: [Int], budget: Int, goal: Goal = :reliev
 
     if board.dead_ends >= stamina { break }
     board.start_over(edit rng)
-    search(edit board, budget, goal, edit later_dead_ends)
+    search(edit board, budget, goal, edit later)
     next_score = score(board, goal)
     if next_score.beats(best_score) { (best, best_score) = (board.moves, next_score) }
   }
@@ -68,21 +69,29 @@ spec fn respects_calm(fleet: Fleet, start: [Int], moves: [Move], goal: Goal) -> 
     or (goal is :consolidate and only_consolidates(start, moves))
 }
 
-// Relieves the overloads, and then empties hosts if that's the goal. The dead ends of that second
-// part are kept out of the board's count, or they would cost the overloads some of their retries.
-fn search(edit board: Board, budget: Int, goal: Goal, edit later_dead_ends: Int) {
+// The dead ends of the stages after relief. Each is kept out of the board's count until its stage
+// begins, or it would cost the stages before it some of their retries.
+type LaterDeadEnds { draining: Int = 0, consolidating: Int = 0 }
+
+// Relieves the overloads, then empties the draining hosts, and then others if that's the goal.
+fn search(edit board: Board, budget: Int, goal: Goal, edit later: LaterDeadEnds) {
   proved require board.is_all_open(), board.moves.is_empty(), budget >= 0
   claim board.is_set_up_like(old board) and is_finished(board, budget)
   claim if goal is :consolidate { is_gathered(board.fleet, board.start, board.moves, budget) }
   claim respects_calm(board.fleet, board.start, board.moves, goal)
 
   relieve(edit board, budget)
-  if goal is :relieve { return }
-
   dead_ends = board.dead_ends
-  board.dead_ends += later_dead_ends
-  gather(edit board, budget)
-  later_dead_ends = board.dead_ends - dead_ends
+
+  board.dead_ends += later.draining
+  evacuate(edit board, budget)
+  later.draining = board.dead_ends - dead_ends
+  if goal is :consolidate {
+    board.dead_ends += later.consolidating
+    gather(edit board, budget)
+    later.consolidating = board.dead_ends - dead_ends - later.draining
+  }
+
   board.dead_ends = dead_ends
 }
 
@@ -104,8 +113,20 @@ fn relieve(edit board: Board, budget: Int) {
   }
 }
 
-// Empties hosts, each of which may give an overload the room that it lacked. This ends, since
-// emptying a host doesn't raise the total overload.
+// Empties the draining hosts. Making room for their machines may also make some for an overload.
+// This ends, since each round takes a machine off a draining host, and none ever goes to one.
+fn evacuate(edit board: Board, budget: Int) {
+  while board.moves.size < budget {
+    before = board.moves.size
+    drain.empty_hosts(edit board, budget)
+    if board.moves.size == before { return }
+    board.take_shortcuts()
+    relieve(edit board, budget)
+  }
+}
+
+// Empties hosts, each of which may give an overload or a drain the room that it lacked. This ends,
+// since emptying a host adds neither to the total overload nor to a draining host.
 fn gather(edit board: Board, budget: Int) {
   proved require board.is_all_open(),
     is_finished(board, budget),
@@ -124,19 +145,31 @@ fn gather(edit board: Board, budget: Int) {
     board.take_shortcuts()
     proof stays_calm(board)
     relieve(edit board, budget)
+    evacuate(edit board, budget)
   }
 }
 
 // Less is better, and the earlier fields count first.
-type Score { overloaded_hosts: Int, excess: F64, hosts_in_use: Int, moves: Int }
+type Score {
+  overloaded_hosts: Int,
+  excess: F64,
+  // The draining hosts that aren't empty, and the machines on them.
+  undrained_hosts: Int = 0,
+  undrained_machines: Int = 0,
+  hosts_in_use: Int,
+  moves: Int,
+}
 
 fn score(board: Board, goal: Goal) -> Score {
+  undrained = board.placement.filter(host => board.fleet.hosts[host].is_draining)
   Score {
     overloaded_hosts: board.hosts.count(state => state.is_overloaded()),
     excess: board.weigh(
       board.hosts.sum(state => state.cpu.excess()),
       board.hosts.sum(state => state.memory.excess()),
     ),
+    undrained_hosts: Set.of(undrained).size,
+    undrained_machines: undrained.size,
     hosts_in_use: match goal {
       :relieve => 0
       :consolidate => board.hosts.count(state => not state.residents.is_empty())
@@ -151,5 +184,6 @@ fn Score.beats(self, other: Score) -> Bool {
   }
 
   if @excess != other.excess { return @excess < other.excess }
-  (@hosts_in_use, @moves) < (other.hosts_in_use, other.moves)
+  (@undrained_hosts, @undrained_machines, @hosts_in_use, @moves)
+    < (other.undrained_hosts, other.undrained_machines, other.hosts_in_use, other.moves)
 }

@@ -240,6 +240,25 @@ test "plans are ranked by overloaded hosts, total overload, hosts in use, and th
   expect ranked[a].beats(ranked[b]) == (a < b)
 }
 
+test "drained hosts and then machines rank after the overloads, and before hosts in use and moves" {
+  base = Score { overloaded_hosts: 1, excess: 0.5, hosts_in_use: 0, moves: 0 }
+  ranked = [
+    Score { ..base, undrained_hosts: 1, undrained_machines: 3, hosts_in_use: 9, moves: 9 },
+    Score { ..base, undrained_hosts: 1, undrained_machines: 4 },
+    Score { ..base, undrained_hosts: 2, undrained_machines: 2 },
+    Score { ..base, excess: 0.6 },
+  ]
+
+  (a, b) = (each(0..4), each(0..4))
+  expect ranked[a].beats(ranked[b]) == (a < b)
+}
+
+test "a score counts the draining hosts that are in use, and their machines" {
+  fleet = Fleet { machines: List.filled(4, using([0])), hosts: hosts_of([1, 1, 1, 1], [0, 1, 2]) }
+  found = score(Board.new(fleet, [0, 1, 0, 3]), :relieve)
+  expect found.undrained_hosts == 2 and found.undrained_machines == 3
+}
+
 test "a score counts each resource as a share of the fleet's total" {
   machines = [Machine { cpu: [5, 7], memory: [0, 0] }, Machine { cpu: [0, 0], memory: [150, 0] }]
   fleet = Fleet { machines, hosts: hosts_of([4, 4, 4, 4]) }

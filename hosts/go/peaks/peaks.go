@@ -32,9 +32,9 @@ type Fleet struct {
 
 // Options says what a plan may do.
 type Options struct {
-	// Budget is the most moves that a plan may have. With 0, overloads are only reported.
+	// Budget is the most moves that a plan may have. With 0, a call only reports.
 	Budget int
-	// Consolidate spends what the overloads leave of the budget on emptying hosts.
+	// Consolidate spends what overloads and draining leave of the budget on emptying other hosts.
 	Consolidate bool
 	// PerHost is the most moves of one wave that a host may take part in, leaving and arriving
 	// counted together. With 0, no waves are planned.
@@ -85,8 +85,9 @@ var (
 	ErrStopped = errors.New("peaks: the library stopped")
 )
 
-// Rebalance plans moves that relieve the fleet's overloads. The placement has each machine's host,
-// and is rewritten to what it will be after those moves. On an error it's left as it was.
+// Rebalance plans moves that relieve the fleet's overloads, and then drain its marked hosts. The
+// placement has each machine's host, and is rewritten to what it will be after those moves. On an
+// error it's left as it was.
 //
 // Any number of goroutines may call at once, each with its own placement. They may share a fleet,
 // which nothing may change during a call.
