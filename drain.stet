@@ -14,13 +14,45 @@ table Effort   | max_moves: Int? | depth: Int {
   deep_detours | none            | 2
 }
 
+// A draining host that's waiting for its turn. It's taken to need one move for each machine, until
+// a trial shows that room has to be made too.
+type Job { host: Int, moves: Int, handicap: F64 }
+
+fn is_sooner(a: Job, b: Job) -> Bool {
+  if a.moves != b.moves { return a.moves < b.moves }
+  if a.handicap != b.handicap { a.handicap < b.handicap } else { a.host < b.host }
+}
+
+// Starts with the hosts that take the fewest moves to empty, and ends with those that can't be.
 pub fn empty_hosts(edit board: Board, budget: Int) {
-  var leaving = List<Int>()
-  for host, has in board.fleet.hosts {
-    if has.is_draining { leaving.append(movable_machines(board, host)) }
+  var jobs = Heap<Job>(), leftovers = List<Int>()
+  for host, state in board.hosts {
+    if board.fleet.hosts[host].is_draining and not state.residents.is_empty() {
+      jobs.push(Job { host, moves: state.residents.size, handicap: state.handicap }, is_sooner)
+    }
   }
 
-  send_some_away(edit board, leaving, budget)
+  while board.moves.size < budget and jobs.pop(is_sooner) is some(job) {
+    start = board.moves.size
+    leaving = movable_machines(board, job.host)
+    has_pinned = leaving.size < board.hosts[job.host].residents.size
+    if has_pinned or not try_all(edit board, leaving) {
+      leftovers.append(leaving)
+      continue
+    }
+
+    // A job only goes back with more moves than it had, so this ends.
+    moves = board.moves.size - start
+    if jobs.peek() is some(next) and next.moves < moves {
+      board.undo_to(start)
+      jobs.push(Job { ..job, moves }, is_sooner)
+    } else if board.moves.size > budget {
+      board.undo_to(start)
+      send_some_away(edit board, leaving, budget)
+    }
+  }
+
+  send_some_away(edit board, leftovers, budget)
 }
 
 // The host's machines that aren't pinned, starting with the hardest to place.
@@ -28,6 +60,33 @@ fn movable_machines(board: Board, host: Int) -> List<Int> {
   board.hosts[host].residents
     .filter(machine => not board.fleet.machines[machine].is_pinned)
     .sorted_by(machine => -board.bulk(machine))
+}
+
+// Sends all of the machines away, or else changes nothing and returns false. It ignores the budget,
+// so that a host that only lacks budget can be told from one that can't be emptied.
+fn try_all(edit board: Board, machines: [Int]) -> Bool {
+  proved require every machine in machines { not is_pinned(board.fleet, machine) }
+
+  start = board.moves.size
+  for machine in machines {
+    if not send_away(edit board, machine) {
+      board.undo_to(start)
+      return false
+    }
+  }
+
+  true
+}
+
+// Moves a machine by the least effort that works, or else changes nothing and returns false.
+fn send_away(edit board: Board, machine: Int) -> Bool {
+  proved require not is_pinned(board.fleet, machine)
+
+  for effort in Effort.all {
+    if attempt(edit board, machine, effort, Int.max_value()) { return true }
+  }
+
+  false
 }
 
 // Sends away as many of the machines as it can, starting with those that take the least effort.

@@ -103,3 +103,38 @@ test "room is made for a drain two deep, or by many moves" {
   expect plan_for(wide, [0, 1, 2, 2, 2, 2], 6).drained == [0]
   expect plan_for(wide, [0, 2, 1, 1, 1, 1], 5).drained == [0]
 }
+
+test "the quickest drain comes first, and what's left of the budget starts the next" {
+  fleet = Fleet { machines: List.filled(4, using([1])), hosts: hosts_of([10, 10, 10], [0, 1]) }
+  budget = each(1..=3)
+  plan = plan_for(fleet, [0, 0, 1, 2], budget)
+  expect plan.moves == [move(2, 1, 2), move(0, 0, 2), move(1, 0, 2)].first_items(budget)
+  expect plan.drained == [0, 1].last_items(if budget == 3 { 2 } else { 1 })
+}
+
+test "the moves that make room count toward how quick a drain is" {
+  // Host 0's one machine takes 10 moves, since 9 have to leave host 2. Host 1 takes 6.
+  fleet = Fleet {
+    machines: [using([9])] + List.filled(15, using([1])),
+    hosts: hosts_of([9, 9, 9, 8, 8], draining: [0, 1]),
+  }
+
+  budget = each(1..=16)
+  plan = plan_for(fleet, [0] + List.filled(6, 1) + List.filled(9, 2), budget)
+  expect plan.moves[..min(budget, 6)].all(step => step.from == 1)
+  expect plan.drained.has(1) == (budget >= 6) and plan.drained.has(0) == (budget == 16)
+}
+
+test "a host that can't be emptied comes last, even if the budget can't empty the other" {
+  machines = [each(pinned([1]), using([11]))] + List.filled(4, using([1]))
+  fleet = Fleet { machines, hosts: hosts_of([20, 10, 10], draining: [0, 1]) }
+  budget = each(1..=5)
+  sources = plan_for(fleet, [0, 0, 1, 1, 1], budget).moves.map(step => step.from)
+  expect sources == [1, 1, 1, 0].first_items(budget)
+}
+
+test "a drain that can't finish starts with the machines that need no room made" {
+  machines = [using([8]), using([1]), using([1]), using([3])]
+  fleet = Fleet { machines, hosts: hosts_of([10, 10, 4], draining: [0]) }
+  expect plan_for(fleet, [0, 0, 0, 1], 2).moves == [move(1, 0, 1), move(2, 0, 1)]
+}
