@@ -1,7 +1,9 @@
+import ./drain_model { draining_move, quickest_drain, with_marks }
 import ./model
 import ./peaks { rebalance }
 import ./plan { Goal, Limits, Overload, Plan }
 import ./samples { hosts_of, move, pinned, using }
+import ./wave_model
 
 // Plans, and checks the moves and both reports against the model.
 fn plan_for(
@@ -137,4 +139,93 @@ test "a drain that can't finish starts with the machines that need no room made"
   machines = [using([8]), using([1]), using([1]), using([3])]
   fleet = Fleet { machines, hosts: hosts_of([10, 10, 4], draining: [0]) }
   expect plan_for(fleet, [0, 0, 0, 1], 2).moves == [move(1, 0, 1), move(2, 0, 1)]
+}
+
+fn expect_sound_drain(fleet: Fleet, start: [Int], budget: Int, goal: Goal) {
+  plan = plan_for(fleet, start, budget, goal)
+  end = model.carried_out(fleet, start, plan.moves)
+
+  // Moves are only made for a gain.
+  has_progress = plan.moves.any(step => fleet.hosts[step.from].is_draining)
+  is_eased = plan.overloads != model.overloads_of(fleet, start)
+  is_freed = goal is :consolidate and Set.of(end).size < Set.of(start).size
+  expect plan.moves.is_empty() or has_progress or is_eased or is_freed
+
+  // The search doesn't stop while one more move would help an overload or a drain.
+  if plan.moves.size < budget {
+    expect model.helpful_move(fleet, end) is none and draining_move(fleet, end) is none
+  }
+}
+
+test "drains of crowded fleets keep every rule" {
+  set_time_limit(120s)
+  goal = each(Goal.all)
+  for seed in 0..600 {
+    (fleet, start) = model.random_fleet(u64(seed), 1 + seed % 14, 2 + seed % 5)
+    budget = if seed % 3 == 0 { seed % 4 } else { Int.max_value() }
+    expect_sound_drain(with_marks(fleet, u64(seed)), start, budget, goal)
+  }
+}
+
+test "the drain of any varied fleet keeps every rule" (
+  seed: u64,
+  fill: u8,
+  budget: u16,
+  goal: Goal,
+) {
+  set_time_limit(120s)
+  (fleet, start) = model.varied_fleet(seed, 10 + fill % 70)
+  expect_sound_drain(with_marks(fleet, seed), start, budget, goal)
+}
+
+test "a drain's moves go in waves like any others" {
+  set_time_limit(120s)
+  for seed in 0..300 {
+    (unmarked, start) = model.random_fleet(u64(seed), 6 + seed % 17, 4 + seed % 5)
+    fleet = with_marks(unmarked, u64(seed))
+    limits = Limits { per_host: 1 + seed % 3, at_once: seed % 4 }
+    (plain, plan) = (plan_for(fleet, start, 99), plan_for(fleet, start, 99, :relieve, limits))
+    expect plan.drained == plain.drained
+    wave_model.expect_good(fleet, start, plain.moves, plan.waves, limits)
+  }
+}
+
+test "draining never leaves more hosts overloaded than leaving the marked hosts alone would" {
+  set_time_limit(120s)
+  for seed in 0..600 {
+    (unmarked, start) = model.random_fleet(u64(seed), 6 + seed % 11, 4 + seed % 5)
+    var fleet = with_marks(unmarked, u64(seed))
+    for each in model.overloads_of(fleet, start) { fleet.hosts[each.host].is_draining = false }
+
+    // Here the marked hosts take nothing, and give up nothing.
+    var frozen = copy fleet
+    for machine, host in start {
+      if fleet.hosts[host].is_draining { frozen.machines[machine].is_pinned = true }
+    }
+
+    budget = [1, 2, 3, 99][seed % 4]
+    end = model.carried_out(fleet, start, plan_for(fleet, start, budget).moves)
+    frozen_end = model.carried_out(frozen, start, plan_for(frozen, start, budget).moves)
+    expect model.overloaded_hosts(fleet, end) <= model.overloaded_hosts(frozen, frozen_end)
+  }
+}
+
+test "a budget that's just enough to drain a host mostly does" {
+  set_time_limit(120s)
+  var possible = 0, found = 0, quickest = 0
+  for seed in 0..20_000 {
+    (unmarked, start) = model.random_fleet(u64(seed), 8, 4)
+    if model.overloaded_hosts(unmarked, start) > 0 { continue }
+    fleet = with_marks(unmarked, u64(seed))
+    fewest = quickest_drain(fleet, start) else continue
+    before = model.drained_hosts(fleet, start)
+    possible += 1
+    if plan_for(fleet, start, 99).drained != before { found += 1 }
+    if plan_for(fleet, start, fewest).drained != before { quickest += 1 }
+  }
+
+  // The search is a heuristic. These are its measured scores, which mustn't get worse.
+  expect possible == 692
+  expect found >= 668
+  expect quickest >= 668
 }

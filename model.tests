@@ -149,9 +149,13 @@ pub fn random_fleet(seed: u64, machine_count: Int, host_count: Int) -> (Fleet, L
 
 // The fewest moves that end every overload, by trying them all, or none if no list does.
 pub fn fewest_moves(fleet: Fleet, start: [Int]) -> Int? {
+  fewest_moves_until(fleet, start, placement => overloads_of(fleet, placement).is_empty())
+}
+
+pub fn fewest_moves_until(fleet: Fleet, start: [Int], is_done: fn([Int]) -> Bool) -> Int? {
   var seen = Set<List<Int>>(), frontier: List<List<Int>> = [copy start], moves = 0
   while not frontier.is_empty() {
-    if frontier.any(placement => overloads_of(fleet, placement).is_empty()) { return moves }
+    if frontier.any(placement => is_done(placement)) { return moves }
     var next = List<List<Int>>()
     for placement in frontier {
       for neighbor in neighbors(fleet, placement) {
