@@ -85,6 +85,8 @@
 - To make room, the search looks at the 12 likeliest hosts for each machine, displaces machines two deep,
   and stops after 300,000 dead ends in a call. So 12 hosts whose machines are all stuck, or some 2,000
   hopeless hosts elsewhere, can hide a cure that takes two moves.
+- Draining shares those limits. It also stops making room for a host's machines once that has failed for
+  100 of them. So a drain that's left unfinished may have been possible.
 - A later move can make an earlier one needless, and the earlier one stays in the list. On small crowded
   fleets that's about one move in 1,600.
 - The waves may not be the fewest possible.

@@ -407,12 +407,13 @@ pub fn Board.nearest_hosts(self, machine: Int, count: Int) -> List<Int> {
   var nearest = List<(F64, Int)>()
   for host, state in @hosts {
     has = @fleet.hosts[host]
-    if state.is_closed or host == @placement[machine] or has_pinned_rival[host] { continue }
+    if state.is_closed or has.is_draining { continue }
+    if host == @placement[machine] or has_pinned_rival[host] { continue }
     if uses.cpu[peaks.cpu] > has.cpu or uses.memory[peaks.memory] > has.memory { continue }
 
     lack = @weigh(state.cpu.lack(uses.cpu, peaks.cpu), state.memory.lack(uses.memory, peaks.memory))
     if nearest.size == count and lack >= nearest[count - 1].0 { continue }
-    if has.is_draining or not @leeways[host].holds(uses) { continue }
+    if not @leeways[host].holds(uses) { continue }
     nearest.insert(nearest.partition_point(each => each.0 <= lack), (lack, host))
     nearest.truncate(count)
   }

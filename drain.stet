@@ -5,6 +5,10 @@ import ./evict { Reach }
 import ./fleet { Fleet, is_well_formed }
 import ./plan { is_pinned, lists_drained }
 
+// Making room reads all of a destination's machines, so trying it for each of a crowd that's stuck
+// would be quadratic. An effort is given up for a host once it has failed this many times.
+const max_failures = 100
+
 // The ways to send one machine away, from the cheapest. They go as deep as relief does.
 table Effort   | max_moves: Int? | depth: Int {
   direct       | 1               | 0
@@ -94,9 +98,13 @@ fn send_some_away(edit board: Board, take machines: List<Int>, budget: Int) {
   proved require every machine in machines { not is_pinned(board.fleet, machine) }
 
   for effort in Effort.all {
-    var stuck = List<Int>()
+    var stuck = List<Int>(), failures = Map<Int, Int>()
     for machine in machines {
-      if not attempt(edit board, machine, effort, budget) { stuck.push(machine) }
+      host = board.placement[machine]
+      is_worth_trying = effort is :direct or (failures.get(host) else 0) < max_failures
+      if is_worth_trying and attempt(edit board, machine, effort, budget) { continue }
+      stuck.push(machine)
+      failures.increment(host)
     }
 
     machines = stuck
