@@ -8,3 +8,4 @@ go vet ./...
 go test -count=1 ./...
 go run ./demo | grep '^After:  0 overloads'
 go run ./demo -per-host 1 -at-once 2 | grep '^Waves:  3$'
+go run ./demo -fill 0.6 -drain 0,1 | grep -A1 '^Drained: \[0\]$' | grep 'host 1 still holds 1 (1 pinned)'

@@ -5,6 +5,9 @@ import (
 	"flag"
 	"fmt"
 	"log"
+	"maps"
+	"slices"
+	"strconv"
 	"strings"
 	"time"
 
@@ -30,11 +33,15 @@ func main() {
 	flag.BoolVar(&options.Consolidate, "consolidate", false, "also empty hosts")
 	flag.IntVar(&options.PerHost, "per-host", 0, "the most moves of a wave for one host, or 0 for no waves")
 	flag.IntVar(&options.AtOnce, "at-once", 0, "the most moves in a wave, or 0 for no limit")
+	drain := flag.String("drain", "", "the hosts to drain, such as 2,5")
 	flag.Parse()
 	if shape.Machines < 1 || shape.Hosts < 1 || shape.Hours < 1 || !(shape.Fill > 0) {
 		log.Fatal("machines, hosts, hours and fill have to be above 0")
 	}
 	fleet, placement := sample.New(shape)
+	if *drain != "" {
+		markHosts(fleet.Hosts, *drain)
+	}
 
 	// With no budget, a call only reports.
 	report, err := peaks.Rebalance(fleet, placement, peaks.Options{})
@@ -60,6 +67,35 @@ func main() {
 	fmt.Println("After: ", describe(placement, plan.Overloads))
 	printSome(plan.Overloads, func(each peaks.Overload) string {
 		return fmt.Sprintf("host %d, hour %d: %s %d of %d", each.Host, each.Hour, each.Resource, each.Load, each.Capacity)
+	})
+	if *drain != "" {
+		fmt.Println("Drained:", plan.Drained)
+		printUndrained(fleet, placement)
+	}
+}
+
+func markHosts(hosts []peaks.Host, list string) {
+	for _, word := range strings.Split(list, ",") {
+		host, err := strconv.Atoi(strings.TrimSpace(word))
+		if err != nil || host < 0 || host >= len(hosts) {
+			log.Fatalf("can't drain %q, as the hosts are 0 to %d", word, len(hosts)-1)
+		}
+		hosts[host].Drain = true
+	}
+}
+
+func printUndrained(fleet peaks.Fleet, placement []int) {
+	left, pinned := map[int]int{}, map[int]int{}
+	for machine, host := range placement {
+		if fleet.Hosts[host].Drain {
+			left[host]++
+			if fleet.Machines[machine].Pinned {
+				pinned[host]++
+			}
+		}
+	}
+	printSome(slices.Sorted(maps.Keys(left)), func(host int) string {
+		return fmt.Sprintf("host %d still holds %d (%d pinned)", host, left[host], pinned[host])
 	})
 }
 
