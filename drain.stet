@@ -3,7 +3,7 @@
 import ./board { Board }
 import ./evict { Reach }
 import ./fleet { Fleet, is_well_formed }
-import ./plan { is_pinned, lists_drained }
+import ./plan { has_nothing_to_drain, is_draining, is_pinned, lists_drained, no_move_drains }
 
 // Making room reads all of a destination's machines, so trying it for each of a crowd that's stuck
 // would be quadratic. An effort is given up for a host once it has failed this many times.
@@ -29,14 +29,39 @@ fn is_sooner(a: Job, b: Job) -> Bool {
 
 // Starts with the hosts that take the fewest moves to empty, and ends with those that can't be.
 pub fn empty_hosts(edit board: Board, budget: Int) {
+  proved require board.is_all_open()
+  claim board.continues(old board, budget)
+  claim if is_stalled(old board, board, budget) { no_move_drains(board.fleet, board.placement) }
+  claim if has_nothing_to_drain(board.fleet, old board.placement) { board.moves == old board.moves }
+
+  spec fleet = board.fleet
+  spec placement = board.placement
   var jobs = Heap<Job>(), leftovers = List<Int>()
   for host, state in board.hosts {
+    invariant every job in jobs.items() { is_draining(fleet, job.host) }
+    invariant every home in placement {
+      if home < host and is_draining(fleet, home) {
+        any job in jobs.items() { job.host == home }
+      }
+    }
+
     if board.fleet.hosts[host].is_draining and not state.residents.is_empty() {
       jobs.push(Job { host, moves: state.residents.size, handicap: state.handicap }, is_sooner)
     }
   }
 
   while board.moves.size < budget and jobs.pop(is_sooner) is some(job) {
+    invariant board.continues(old board, budget)
+    invariant every each in jobs.items() { is_draining(fleet, each.host) }
+    invariant every machine in leftovers { not is_pinned(fleet, machine) }
+    invariant if has_nothing_to_drain(fleet, placement) {
+      board.moves == old board.moves and leftovers.is_empty()
+    }
+
+    invariant if is_stalled(old board, board, budget) {
+      overlooks_none(old board, jobs.items(), leftovers)
+    }
+
     start = board.moves.size
     leaving = movable_machines(board, job.host)
     has_pinned = leaving.size < board.hosts[job.host].residents.size
@@ -59,8 +84,29 @@ pub fn empty_hosts(edit board: Board, budget: Int) {
   send_some_away(edit board, leftovers, budget)
 }
 
+// No move has been made, though the budget allows one.
+spec fn is_stalled(before: Board, after: Board, budget: Int) -> Bool {
+  after.moves.size == before.moves.size and after.moves.size < budget
+}
+
+// Each machine that should leave is still to be tried, or else has nowhere to go.
+spec fn overlooks_none(board: Board, jobs: [Job], leftovers: [Int]) -> Bool {
+  every machine, host in board.placement {
+    if is_draining(board.fleet, host) and not is_pinned(board.fleet, machine) {
+      board.has_no_place_for(machine)
+        or leftovers.has(machine)
+        or any job in jobs { job.host == host }
+    }
+  }
+}
+
 // The host's machines that aren't pinned, starting with the hardest to place.
 fn movable_machines(board: Board, host: Int) -> List<Int> {
+  claim every machine: Int {
+    result.has(machine)
+      == (board.placement.get(machine) == some(host) and not is_pinned(board.fleet, machine))
+  }
+
   board.hosts[host].residents
     .filter(machine => not board.fleet.machines[machine].is_pinned)
     .sorted_by(machine => -board.bulk(machine))
@@ -70,9 +116,18 @@ fn movable_machines(board: Board, host: Int) -> List<Int> {
 // so that a host that only lacks budget can be told from one that can't be emptied.
 fn try_all(edit board: Board, machines: [Int]) -> Bool {
   proved require every machine in machines { not is_pinned(board.fleet, machine) }
+  claim board.continues(old board, Int.max_value())
+  claim if result and not machines.is_empty() {
+    board.moves.size > old board.moves.size
+  } else {
+    board.moves == old board.moves
+  }
 
   start = board.moves.size
-  for machine in machines {
+  for at, machine in machines {
+    invariant board.continues(old board, Int.max_value())
+    invariant if at == 0 { board.moves == old board.moves } else { board.moves.size > start }
+
     if not send_away(edit board, machine) {
       board.undo_to(start)
       return false
@@ -85,8 +140,12 @@ fn try_all(edit board: Board, machines: [Int]) -> Bool {
 // Moves a machine by the least effort that works, or else changes nothing and returns false.
 fn send_away(edit board: Board, machine: Int) -> Bool {
   proved require not is_pinned(board.fleet, machine)
+  claim board.continues(old board, Int.max_value())
+  claim result == (board.moves.size > old board.moves.size)
 
   for effort in Effort.all {
+    invariant board.is_set_up_like(old board) and board.moves == old board.moves
+
     if attempt(edit board, machine, effort, Int.max_value()) { return true }
   }
 
@@ -96,10 +155,35 @@ fn send_away(edit board: Board, machine: Int) -> Bool {
 // Sends away as many of the machines as it can, starting with those that take the least effort.
 fn send_some_away(edit board: Board, take machines: List<Int>, budget: Int) {
   proved require every machine in machines { not is_pinned(board.fleet, machine) }
+  claim board.continues(old board, budget)
+  claim if (old machines).is_empty() { board.moves == old board.moves }
+  claim if is_stalled(old board, board, budget) { are_stuck(old board, old machines) }
 
-  for effort in Effort.all {
+  for round, effort in Effort.all {
+    invariant board.continues(old board, budget)
+    invariant every machine in machines { not is_pinned(board.fleet, machine) }
+    invariant if (old machines).is_empty() {
+      machines.is_empty() and board.moves == old board.moves
+    }
+
+    invariant if round == 0 { machines == old machines }
+    invariant if round > 0 and is_stalled(old board, board, budget) {
+      are_stuck(old board, old machines)
+    }
+
     var stuck = List<Int>(), failures = Map<Int, Int>()
-    for machine in machines {
+    for at, machine in machines {
+      invariant board.continues(old board, budget)
+      invariant every each in stuck { not is_pinned(board.fleet, each) }
+      invariant if (old machines).is_empty() { stuck.is_empty() and board.moves == old board.moves }
+      invariant if is_stalled(old board, board, budget) {
+        if round == 0 {
+          are_stuck(old board, machines[..at])
+        } else {
+          are_stuck(old board, old machines)
+        }
+      }
+
       host = board.placement[machine]
       is_worth_trying = effort is :direct or (failures.get(host) else 0) < max_failures
       if is_worth_trying and attempt(edit board, machine, effort, budget) { continue }
@@ -111,9 +195,18 @@ fn send_some_away(edit board: Board, take machines: List<Int>, budget: Int) {
   }
 }
 
+spec fn are_stuck(board: Board, machines: [Int]) -> Bool {
+  every machine in machines { board.has_no_place_for(machine) }
+}
+
 // Moves a machine off its draining host, or else changes nothing and returns false.
 fn attempt(edit board: Board, machine: Int, effort: Effort, budget: Int) -> Bool {
   proved require not is_pinned(board.fleet, machine)
+  claim board.continues(old board, budget)
+  claim result == (board.moves.size > old board.moves.size)
+  claim if effort is :direct and is_stalled(old board, board, budget) {
+    (old board).has_no_place_for(machine)
+  }
 
   limit = if effort.max_moves is some(most) { min(board.moves.size + most, budget) } else { budget }
   reach = Reach.of(board, limit, effort.depth) else return false
@@ -126,8 +219,17 @@ pub fn find_drained(fleet: Fleet, placement: [Int]) -> List<Int> {
   claim lists_drained(fleet, placement, result)
 
   var is_used = List.filled(fleet.hosts.size, false), drained = List<Int>()
-  for host in placement { is_used[host] = true }
+  for machine, host in placement {
+    invariant every each in 0..is_used.size { is_used[each] == placement[..machine].has(each) }
+
+    is_used[host] = true
+  }
+
   for host, has in fleet.hosts {
+    invariant every each: Int {
+      drained.has(each) == (each < host and is_draining(fleet, each) and not placement.has(each))
+    }
+
     if has.is_draining and not is_used[host] { drained.push(host) }
   }
 

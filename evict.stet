@@ -93,12 +93,15 @@ spec fn has_left(board: Board, machine: Int) -> Bool {
   0 <= machine < board.placement.size and board.is_open(board.placement[machine])
 }
 
-// Moves a machine off its host, which has to be closed, or else changes nothing and returns false.
+// Moves a machine off its closed or draining host, or else changes nothing and returns false.
 pub fn send_away(edit board: Board, machine: Int, reach: Reach) -> Bool {
   proved require not is_pinned(board.fleet, machine)
   claim board.continues(old board, reach.limit)
   claim result or board.moves == old board.moves
-  claim if result { has_left(board, machine) }
+  claim if result {
+    has_left(board, machine) and board.moves.size > old board.moves.size
+  }
+
   claim result or board.moves.size >= reach.limit or (old board).has_no_place_for(machine)
 
   if board.moves.size >= reach.limit { return false }

@@ -2,7 +2,7 @@
 
 import ./fleet { Fleet, Resource }
 import ./plan {
-  Move, after_move, after_moves, capacity_of, is_allowed, is_workable, load_of, use_of,
+  Move, after_move, after_moves, capacity_of, is_allowed, is_draining, is_workable, load_of, use_of,
 }
 
 pub spec fn does_no_harm(fleet: Fleet, before: [Int], after: [Int]) -> Bool {
@@ -11,6 +11,14 @@ pub spec fn does_no_harm(fleet: Fleet, before: [Int], after: [Int]) -> Bool {
     and pinned_machines_stay(fleet, before, after)
     and no_rivals_meet(fleet, before, after)
     and no_overload_grows(fleet, before, after)
+    and draining_hosts_gain_nothing(fleet, before, after)
+}
+
+// A machine is only on a host that's due to be powered off if it was there to begin with.
+spec fn draining_hosts_gain_nothing(fleet: Fleet, before: [Int], after: [Int]) -> Bool {
+  every machine, host in after {
+    if is_draining(fleet, host) { before.get(machine) == some(host) }
+  }
 }
 
 spec fn pinned_machines_stay(fleet: Fleet, before: [Int], after: [Int]) -> Bool {

@@ -5,8 +5,9 @@ import ./fleet { Fleet, Problem, is_well_formed }
 import ./harm { does_no_harm, workable_moves_do_no_harm }
 import ./loads { find_overloads }
 import ./plan {
-  Goal, Limits, Plan, Wave, after_moves, has_no_overload, is_draining, is_exact_report, is_workable,
-  lists_drained, no_move_helps, no_move_frees_a_host, only_consolidates,
+  Goal, Limits, Plan, Wave, after_moves, has_no_overload, has_nothing_to_drain, is_draining,
+  is_exact_report, is_workable, lists_drained, no_move_drains, no_move_helps, no_move_frees_a_host,
+  only_consolidates,
 }
 import ./replay { replay }
 import ./search
@@ -47,13 +48,21 @@ export fn rebalance(
     result.moves.size == budget or no_move_helps(fleet, placement)
   }
 
+  // Nor while one more move would take a machine off a draining host.
+  claim if succeeds {
+    result.moves.size == budget or no_move_drains(fleet, placement)
+  }
+
   // Nor does consolidation, while one more move would free a host.
   claim if succeeds and goal is :consolidate {
     result.moves.size == budget or no_move_frees_a_host(fleet, placement)
   }
 
-  // A fleet with no overload is left alone, except to empty hosts if the caller asks for that.
-  claim if succeeds and has_no_overload(fleet, old placement) {
+  // A fleet with no overload and nothing to drain is left alone, except to empty hosts if the
+  // caller asks for that.
+  claim if succeeds
+      and has_no_overload(fleet, old placement)
+      and has_nothing_to_drain(fleet, old placement) {
     match goal {
       :relieve => result.moves.is_empty()
       :consolidate => only_consolidates(old placement, result.moves)

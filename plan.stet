@@ -203,6 +203,22 @@ pub spec fn has_no_overload(fleet: Fleet, placement: [Int]) -> Bool {
   }
 }
 
+// Any machine on a draining host is pinned.
+pub spec fn has_nothing_to_drain(fleet: Fleet, placement: [Int]) -> Bool {
+  every machine, host in placement {
+    if is_draining(fleet, host) { is_pinned(fleet, machine) }
+  }
+}
+
+// No machine on a draining host may go anywhere.
+pub spec fn no_move_drains(fleet: Fleet, placement: [Int]) -> Bool {
+  every machine, host in placement {
+    if is_draining(fleet, host) {
+      every to in 0..fleet.hosts.size { not may_go(fleet, placement, machine, to) }
+    }
+  }
+}
+
 // Some host that was in use has been emptied, and none that was empty is in use.
 pub spec fn frees_a_host(before: [Int], after: [Int]) -> Bool {
   (any host in before { not after.has(host) }) and every host in after { before.has(host) }

@@ -7,8 +7,8 @@ import ./drain
 import ./evict { stamina }
 import ./fleet { Fleet, is_well_formed }
 import ./plan {
-  Goal, Move, after_moves, has_no_overload, is_workable, no_move_frees_a_host, no_move_helps,
-  only_consolidates,
+  Goal, Move, after_moves, has_no_overload, has_nothing_to_drain, is_workable, no_move_drains,
+  no_move_frees_a_host, no_move_helps, only_consolidates,
 }
 import ./relief
 
@@ -25,6 +25,7 @@ pub fn propose(fleet: Fleet, placement: [Int], budget: Int, goal: Goal = :reliev
   proved require is_well_formed(fleet, placement), budget >= 0
   claim is_workable(fleet, placement, result) and result.size <= budget
   claim result.size == budget or no_move_helps(fleet, after_moves(placement, result))
+  claim result.size == budget or no_move_drains(fleet, after_moves(placement, result))
   claim if goal is :consolidate { is_gathered(fleet, placement, result, budget) }
   claim respects_calm(fleet, placement, result, goal)
 
@@ -52,9 +53,15 @@ pub fn propose(fleet: Fleet, placement: [Int], budget: Int, goal: Goal = :reliev
 }
 
 // The budget is just used up, or else no move would lessen an overload.
-spec fn is_finished(board: Board, budget: Int) -> Bool {
+spec fn is_relieved(board: Board, budget: Int) -> Bool {
   board.moves.size == budget
     or (board.moves.size < budget and no_move_helps(board.fleet, board.placement))
+}
+
+// Nor would one take a machine off a draining host.
+spec fn is_finished(board: Board, budget: Int) -> Bool {
+  is_relieved(board, budget)
+    and (board.moves.size == budget or no_move_drains(board.fleet, board.placement))
 }
 
 // The budget is just used up, or else no move would free a host.
@@ -62,9 +69,10 @@ spec fn is_gathered(fleet: Fleet, start: [Int], moves: [Move], budget: Int) -> B
   moves.size == budget or no_move_frees_a_host(fleet, after_moves(start, moves))
 }
 
-// A fleet with no overload gets no moves, except to empty hosts if that's the goal.
+// A fleet with no overload and nothing to drain gets no moves, unless consolidation is the goal.
 spec fn respects_calm(fleet: Fleet, start: [Int], moves: [Move], goal: Goal) -> Bool {
   not has_no_overload(fleet, start)
+    or not has_nothing_to_drain(fleet, start)
     or moves.is_empty()
     or (goal is :consolidate and only_consolidates(start, moves))
 }
@@ -98,7 +106,7 @@ fn search(edit board: Board, budget: Int, goal: Goal, edit later: LaterDeadEnds)
 // Each gain may open the way to another. This ends, since a gain lowers the total overload.
 fn relieve(edit board: Board, budget: Int) {
   proved require board.is_all_open(), board.moves.size <= budget
-  claim board.is_set_up_like(old board) and is_finished(board, budget)
+  claim board.is_set_up_like(old board) and is_relieved(board, budget)
   claim if (old board).is_calm() { board.moves == old board.moves }
 
   while board.moves.size < budget {
@@ -116,7 +124,15 @@ fn relieve(edit board: Board, budget: Int) {
 // Empties the draining hosts. Making room for their machines may also make some for an overload.
 // This ends, since each round takes a machine off a draining host, and none ever goes to one.
 fn evacuate(edit board: Board, budget: Int) {
+  proved require board.is_all_open(), is_relieved(board, budget)
+  claim board.is_set_up_like(old board) and is_finished(board, budget)
+  claim if has_nothing_to_drain(board.fleet, board.start) { board.moves == old board.moves }
+
   while board.moves.size < budget {
+    invariant board.is_set_up_like(old board) and is_relieved(board, budget)
+    invariant if has_nothing_to_drain(board.fleet, board.start) { board.moves == old board.moves }
+
+    proof stays_calm(board)
     before = board.moves.size
     drain.empty_hosts(edit board, budget)
     if board.moves.size == before { return }
@@ -142,6 +158,7 @@ fn gather(edit board: Board, budget: Int) {
     consolidate.empty_hosts(edit board, budget, depth: 0)
     if board.moves.size == before { consolidate.empty_hosts(edit board, budget, depth: 1) }
     if board.moves.size == before { return }
+    prove respects_calm(board.fleet, board.start, board.moves, :consolidate)
     board.take_shortcuts()
     proof stays_calm(board)
     relieve(edit board, budget)

@@ -95,6 +95,9 @@ proof fn rooms_decide(board: Board, machine: Int, host: Int) {
 
 pub proof fn stays_calm(board: Board) {
   claim if plan.has_no_overload(board.fleet, board.start) { board.is_calm() }
+  claim if plan.has_nothing_to_drain(board.fleet, board.start) {
+    plan.has_nothing_to_drain(board.fleet, board.placement)
+  }
 
   harm.workable_moves_do_no_harm(board.fleet, board.start, board.moves, board.moves.size)
 }
