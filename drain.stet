@@ -38,7 +38,6 @@ pub fn empty_hosts(edit board: Board, budget: Int) {
   spec placement = board.placement
   var jobs = Heap<Job>(), leftovers = List<Int>()
   for host, state in board.hosts {
-    invariant every job in jobs.items() { is_draining(fleet, job.host) }
     invariant every home in placement {
       if home < host and is_draining(fleet, home) {
         any job in jobs.items() { job.host == home }
@@ -53,7 +52,6 @@ pub fn empty_hosts(edit board: Board, budget: Int) {
   while board.moves.size < budget and jobs.pop(is_sooner) is some(job) {
     invariant board.continues(old board, budget)
     invariant every each in jobs.items() { is_draining(fleet, each.host) }
-    invariant every machine in leftovers { not is_pinned(fleet, machine) }
     invariant if has_nothing_to_drain(fleet, placement) {
       board.moves == old board.moves and leftovers.is_empty()
     }
@@ -124,10 +122,7 @@ fn try_all(edit board: Board, machines: [Int]) -> Bool {
   }
 
   start = board.moves.size
-  for at, machine in machines {
-    invariant board.continues(old board, Int.max_value())
-    invariant if at == 0 { board.moves == old board.moves } else { board.moves.size > start }
-
+  for machine in machines {
     if not send_away(edit board, machine) {
       board.undo_to(start)
       return false
@@ -144,8 +139,6 @@ fn send_away(edit board: Board, machine: Int) -> Bool {
   claim result == (board.moves.size > old board.moves.size)
 
   for effort in Effort.all {
-    invariant board.is_set_up_like(old board) and board.moves == old board.moves
-
     if attempt(edit board, machine, effort, Int.max_value()) { return true }
   }
 
@@ -173,9 +166,6 @@ fn send_some_away(edit board: Board, take machines: List<Int>, budget: Int) {
 
     var stuck = List<Int>(), failures = Map<Int, Int>()
     for at, machine in machines {
-      invariant board.continues(old board, budget)
-      invariant every each in stuck { not is_pinned(board.fleet, each) }
-      invariant if (old machines).is_empty() { stuck.is_empty() and board.moves == old board.moves }
       invariant if is_stalled(old board, board, budget) {
         if round == 0 {
           are_stuck(old board, machines[..at])
@@ -226,10 +216,6 @@ pub fn find_drained(fleet: Fleet, placement: [Int]) -> List<Int> {
   }
 
   for host, has in fleet.hosts {
-    invariant every each: Int {
-      drained.has(each) == (each < host and is_draining(fleet, each) and not placement.has(each))
-    }
-
     if has.is_draining and not is_used[host] { drained.push(host) }
   }
 

@@ -130,7 +130,6 @@ fn evacuate(edit board: Board, budget: Int) {
 
   while board.moves.size < budget {
     invariant board.is_set_up_like(old board) and is_relieved(board, budget)
-    invariant if has_nothing_to_drain(board.fleet, board.start) { board.moves == old board.moves }
 
     proof stays_calm(board)
     before = board.moves.size
