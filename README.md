@@ -4,7 +4,8 @@ A library, written in Stet and called from Go, that places virtual machines on h
 loads. Given each machine's processor and memory use by hour, the hosts' capacities and the current
 placement, it ends overloads by fitting one machine's peaks into others' valleys, with as few moves
 as it can find. It rewrites the placement, lists the moves in a safe order, and reports the overloads
-that remain. If you ask, it also groups the moves into waves that can run side by side.
+that remain. If you ask, it also drains hosts for maintenance, and groups the moves into waves that can
+run side by side.
 
 ## Build it and try it
 You need Stet, Go 1.23 or later, and a C compiler for cgo.
@@ -14,6 +15,7 @@ You need Stet, Go 1.23 or later, and a C compiler for cgo.
     go run ./demo
     go run ./demo -machines 2000 -hosts 100 -fill 0.6 -budget 1000 -consolidate
     go run ./demo -machines 2000 -hosts 100 -fill 0.6 -budget 1000 -consolidate -per-host 2 -at-once 50
+    go run ./demo -fill 0.6 -drain 0,1
     go test ./...
 
 To use it in your own module, once it's built:
@@ -48,11 +50,24 @@ fmt.Printf("%+v %v\n", plan, placement)
   machines are.
 - Amounts are `uint32` in units of your choice, such as millicores and MiB. Profiles may cover any
   number of hours, as long as all cover the same.
-- `Budget: 0` only reports overloads. `Consolidate: true` spends what's left of the budget on
-  emptying hosts. A host with no capacity is drained of every machine that has load and can leave.
+- `Budget: 0` only reports. `Consolidate: true` spends what's left of the budget on emptying hosts.
 - A malformed request gives `ErrInvalid`. If the library runs out of memory or meets a bug, you get
   `ErrStopped`. Either way the placement is left as it was. The library sets no limit of its own on
   memory, so if Go runs out first, or the system kills the process for using too much, that ends it as usual.
+
+### Drain a host
+Set a host's `Drain`, and leave its capacity as it is. It takes nothing, and the plan moves its machines
+off, idle ones too, even if nothing is overloaded. The plan's `Drained` lists the marked hosts that are
+empty after the last move, in rising order, including any that were empty already.
+
+**Power off the hosts in `Drained` only once every move has succeeded.** If one fails, plan again.
+
+- Destinations are chosen, and room is made, as for an overload. So an empty host may come into use.
+  Keep a host marked for as long as it's off, or it looks like any other empty one.
+- The budget goes to overloads first, then to draining, and then to consolidation. Draining starts with
+  the hosts that take the fewest moves to empty, and needn't finish in one plan.
+- A pinned machine stays put, and so does one for which no room is found. Its host's other machines still
+  leave, but the host isn't in `Drained`.
 
 ### Run moves side by side
 Set `PerHost`, and the plan also has `Waves`. A wave's moves start together and finish in any order.
@@ -68,7 +83,8 @@ wave, since it may need the room that the failed move was to leave.
 - Waves change only the order of the moves. `Moves` is then the waves joined in order.
 - A migrating machine counts in full on both hosts, so the room that it leaves is free from the next wave.
 - No move waits idly, so one may overtake another. Where moves compete for a place, the one that's first
-  without waves is favored, so relief comes before consolidation. The waves may not be the fewest possible.
+  without waves is favored, so relief comes before draining and consolidation. The waves may not be the
+  fewest possible.
 
 ## What's proved, and what's tested
 These are proved of every plan that the Stet library returns:
@@ -77,18 +93,22 @@ These are proved of every plan that the Stet library returns:
 - Pinned machines stay put, and machines marked to stay apart are never brought together.
 - There are no more moves than the budget, and they lead exactly to the rewritten placement.
 - Every remaining overload is listed once, with its exact load, and nothing else is.
-- Either the budget is used up, or no single allowed move would lessen an overload that remains.
+- No move goes to a marked host, even partway through the list.
+- `Drained` lists exactly the marked hosts that end up with no machine, in rising order.
+- Either the budget is used up, or no single allowed move would lessen an overload that remains, or take
+  a machine off a marked host.
 - If you ask for consolidation, either the budget is used up, or no host's last machine may go to another
   host that's in use.
-- A fleet with no overload is left alone, unless you ask for consolidation. If you do, nothing in such
-  a fleet goes to a host that was empty, and a plan with any moves empties at least one host.
+- A fleet with no overload, and no unpinned machine on a marked host, is left alone unless you ask for
+  consolidation. If you do, nothing in such a fleet goes to a host that was empty, and a plan with any
+  moves empties at least one host.
 
 It's also proved that:
 - A request is refused just when it's malformed, and then nothing is changed.
 - The search only proposes moves that keep the rules, and joining two moves keeps them too. Each plan is
   still counted and replayed before it's returned. Without waves, those checks are proved to pass.
-- In any fleet, an attempt to empty a host either empties it or is wholly taken back, and sends nothing
-  to a host that was empty when that round of consolidation began.
+- In any fleet, an attempt to consolidate a host either empties it or is wholly taken back, and sends
+  nothing to a host that was empty when that round of consolidation began.
 
 The code that fills the waves isn't proved. Its answer is checked on every call, and a bad one would give
 `ErrStopped`. It's proved that waves which pass that check keep the first list above, and that:
@@ -110,13 +130,17 @@ The proofs are about calls that return, and stop at the Stet library's edge. The
 - **That consolidation** leaves no host that one other could take over whole, given the budget. Also that
   it takes a machine from a host that stays in use only to make room for another, and never leaves more
   hosts overloaded than a plan without it.
+- **That a drain is a good one:** that the budget goes to overloads before it and to consolidation after
+  it, that the quickest hosts come first, and that room is made. Of 692 fleets of eight machines in which
+  an exhaustive search can drain a host, it drains one in 668, even with a budget of just the fewest
+  moves. So a marked host that isn't in `Drained` may have been possible to empty.
 - **That waves are found, and are good ones:** that they pass their check, that no move could be in an
   earlier wave, that the first move is favored, and that a wave's moves keep their order, as all do with
   `AtOnce` 1. They're compared with a plain model, on drawn plans and on random lists of moves. Of two
   moves to the same host, the later one may rarely get the room (NOTES.md), so only fixed cases test that.
 - **The Go package,** which converts the arguments and the result. Its tests carry out plans for up to
-  100,000 machines, and for loads past 2^32. They check the moves, the waves and the report with their own
-  sums, and that callers at the same time get the same plan.
+  100,000 machines, and for loads past 2^32. They check the moves, the waves and both reports with their
+  own sums, and that callers at the same time get the same plan.
 - **That `ErrStopped` leaves the placement as it was.** The tests have the library run out of memory
   at many points of a call, and link a stand-in that spoils the placement and then panics.
 
@@ -132,6 +156,7 @@ all processors in use in the busiest hour. A call can't be canceled.
 | 100,000 | 5,000 | 24 | 60% | consolidated onto 3,220 hosts | 3 s |
 | 100,000 | 5,000 | 24 | 90% | cleared, and consolidated onto 4,627 hosts | 5 s |
 | 100,000 | 5,000 | 24 | 110% | 2,174 of 4,094 hosts cleared | 10 s |
+| 100,000 | 5,000 | 24 | 60% | 1,667 hosts marked, and all 609 with no pinned machine drained | 2 s |
 | 1,000,000 | 50,000 | 24 | 90% | 22,409 hosts cleared by 33,730 moves | 31 s |
 
 Waves add about 0.1 s to the 35,622 moves of the fourth row, which take 16 waves with `PerHost` 2. With
