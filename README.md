@@ -87,28 +87,30 @@ wave, since it may need the room that the failed move was to leave.
   fewest possible.
 
 ## What's proved, and what's tested
-These are proved of every plan that the Stet library returns:
+These are proved of every plan that the Stet library returns. What's said of a move or a wave holds as
+long as all those before it have succeeded.
 - No move leaves its destination overloaded in any hour. At no point in the list has a new overload
   appeared, or an old one grown.
-- Pinned machines stay put, and machines marked to stay apart are never brought together.
+- Pinned machines stay put, and machines marked to stay apart are never brought together. Two that already
+  share a host may be left there, and the plan doesn't report them.
 - There are no more moves than the budget, and they lead exactly to the rewritten placement.
 - Every remaining overload is listed once, with its exact load, and nothing else is.
 - No move goes to a marked host, even partway through the list.
 - `Drained` lists exactly the marked hosts that end up with no machine, in rising order.
-- Either the budget is used up, or no single allowed move would lessen an overload that remains, or take
-  a machine off a marked host.
-- If you ask for consolidation, either the budget is used up, or no host's last machine may go to another
-  host that's in use.
+- A plan never stops with budget left if one more allowed move would lessen an overload, or take a
+  machine off a marked host.
+- If you ask for consolidation, it also never stops with budget left if a host's only machine could go to
+  another host that's in use.
 - A fleet with no overload, and no unpinned machine on a marked host, is left alone unless you ask for
   consolidation. If you do, nothing in such a fleet goes to a host that was empty, and a plan with any
   moves empties at least one host.
 
 It's also proved that:
 - A request is refused just when it's malformed, and then nothing is changed.
-- The search only proposes moves that keep the rules, and joining two moves keeps them too. Each plan is
-  still counted and replayed before it's returned. Without waves, those checks are proved to pass.
-- In any fleet, an attempt to consolidate a host either empties it or is wholly taken back, and sends
-  nothing to a host that was empty when that round of consolidation began.
+- A plan without waves always passes the last check of its moves and its budget, which every call makes.
+- In any fleet, consolidation only keeps its moves for a host if they empty it, and never starts using an
+  empty host. But an overload or a drain may use the freed host later in the same plan, so read the final
+  placement to see which hosts are empty.
 
 The code that fills the waves isn't proved. Its answer is checked on every call, and a bad one would give
 `ErrStopped`. It's proved that waves which pass that check keep the first list above, and that:
@@ -122,18 +124,19 @@ The code that fills the waves isn't proved. Its answer is checked on every call,
 The proofs are about calls that return, and stop at the Stet library's edge. These are only tested:
 - **That the search ends, and doesn't panic.** Plans are compared with a plain model on drawn fleets of
   up to 400 machines, 70 hosts and 50 hours.
-- **That the plan is a good one:** that its moves gain anything in an overloaded fleet, and that it
-  clears what takes several moves to clear, uses few moves, empties many hosts, and follows the
-  preferences in NOTES.md. The search is a heuristic, so an overload in the report may have been
-  avoidable. Of 940 crowded fleets of eight machines that an exhaustive search can clear, it clears 896,
-  and 880 by the fewest moves possible. The other 44 take three moves or more.
+- **That the plan is a good one:** that its moves gain anything where there's an overload or a host to
+  drain. Also that it clears what takes several moves to clear, uses few moves, empties many hosts, and
+  follows the preferences in NOTES.md. The search is a heuristic, so an overload in the report may have
+  been avoidable, on rare occasions by just two moves. Of 940 crowded fleets of eight machines that an
+  exhaustive search can clear, it clears 896, and 880 by the fewest moves possible.
 - **That consolidation** leaves no host that one other could take over whole, given the budget. Also that
   it takes a machine from a host that stays in use only to make room for another, and never leaves more
   hosts overloaded than a plan without it.
 - **That a drain is a good one:** that the budget goes to overloads before it and to consolidation after
   it, that the quickest hosts come first, and that room is made. Of 692 fleets of eight machines in which
   an exhaustive search can drain a host, it drains one in 668, even with a budget of just the fewest
-  moves. So a marked host that isn't in `Drained` may have been possible to empty.
+  moves. So a marked host that isn't in `Drained` may have been possible to empty. A large fleet in which
+  room has to be made for many machines can do far worse, and may get no moves at all (REVIEWS.md).
 - **That waves are found, and are good ones:** that they pass their check, that no move could be in an
   earlier wave, that the first move is favored, and that a wave's moves keep their order, as all do with
   `AtOnce` 1. They're compared with a plain model, on drawn plans and on random lists of moves. Of two
