@@ -68,3 +68,82 @@ README.md or NOTES.md names each of these gaps, but each could hurt a user. The 
    two empty hosts, one of 10 and one with 0 of both resources. It goes to the second. NOTES.md only warns
    of that "while the host still holds others". It matters if any host is still kept out of service the
    old way.
+
+## 2027-01-08, at baca431
+A second review, of what the first left out: overloads, consolidation, speed and the Go package itself.
+Two bugs were found: a large overloaded fleet can get no moves at all, and waves can take longer than
+NOTES.md allows. No plan broke a safety rule.
+
+### What was tried
+All of it went through the Go package, on a release build. A separate checker replayed the moves and the
+waves, and checked the final placement and the number of overloads reported.
+- 60,000 drawn fleets in which both resources are scarce and groups overlap, with and without consolidation
+  and waves. Consolidation never left more hosts overloaded, and every plan with moves gained something.
+- 43,000 of those plans were cut short by failed moves in a wave, and planned again until nothing moved.
+  All came to rest, and no call gave `ErrStopped`.
+- Fleets built from a known answer, for overloads, for consolidation onto hosts of mixed sizes, and for
+  thousands of swaps by way of one spare host.
+- Up to 8,760 hours, 5 to 1,000 machines on a host, groups of 20,000, and 2.4 million groups of two. The
+  slowest of these calls took 20 s.
+- 200 goroutines that share a fleet, for 100,000 plans under Go's profiler. The plans were the same, and
+  memory didn't grow. Profiles that are global, shared or cut from one array work too.
+
+Unless a case says otherwise, its numbers are to be read as in the review above.
+
+### Bug: no overload is touched, though all could be ended
+**Input.** 50,000 machines, with no pins, groups or marked hosts:
+- 500 hosts of 79, each with 20 machines of 4, and so overloaded by 1
+- 500 hosts of 80, each with 80 machines of 1
+- 1,000 empty hosts of 3
+
+**Right answer.** Sending four machines of 1 to the small hosts makes room for a machine of 4. So five moves
+clear a host, and 2,500 clear them all. The checker replayed that list. A budget of 5 should clear one
+host, as it does in a smaller fleet, since NOTES.md gives a small budget to the hosts that take the fewest
+moves to clear.
+
+**What it did.** With a budget of 5, 2,500 or 1,000,000 there are no moves and no error, and all 500 hosts
+are reported as overloaded. The placement is unchanged, so planning again never helps. Scaling all three
+counts:
+
+| Overloaded hosts | 10 | 12 | 100 | 450 | 460 | 500 |
+|-|-:|-:|-:|-:|-:|-:|
+| Cleared with a budget of 5 | 1 | 1 | 1 | 1 | 0 | 0 |
+| Cleared with a budget of 1,000,000 | 10 | 11 | 11 | 11 | 0 | 0 |
+
+NOTES.md accepts that stuck or hopeless hosts can hide a cure, but this fleet has neither. It resembles the
+first review's bug, but needs no marked host, and README.md only warns of this for drains. The stop at 11
+hosts resembles that review's first question, which therefore applies to overloads too.
+
+### Lesser bug: waves add more than two seconds
+**Input.** 168 hours, with processors used only in the last, and memory the same in all. Pairs are
+(processor, memory), and i runs from 0 to 4,999:
+- 5,000 hosts of (100,000 + i, 1), each with a machine of (190,000, 1)
+- 5,000 hosts of (190,000, 1), each with a machine of (100,000 + i, 0)
+- an empty host of (200,000, 0)
+- to make up NOTES.md's counts, a marked host of (0, 0) with 20,001 idle machines, and another host of (0, 0)
+  with 69,999 that are idle and pinned
+
+The budget is 1,000,000. The plan has 35,000 moves, of which 14,999 are swaps by way of the empty host.
+
+**Right answer.** NOTES.md says that, whatever the limits, waves add at most two seconds to a plan of 35,000
+moves for 100,000 machines.
+
+**What it did.** The waves are safe, but `PerHost` 2 added about 4 s (1.8 to 5.3 s in four runs on a noisy
+machine). With 720 hours it added about 11 s (5 to 14 s). On the demo's fleet, it added under 2 s at both
+lengths.
+
+### For the owner to decide
+README.md or NOTES.md allows each of these, but each could hurt a user. The worst comes first.
+
+1. **Should consolidation empty the large hosts that could hold everything?** One host of 100 has a machine
+   of 1, and ten hosts of 10 each have machines of 4 and 5. Twenty moves would put all on the large host.
+   With ample budget, the plan's one move empties the large host and leaves ten in use. That's for good,
+   since consolidation never starts using an empty host. It also happens when a fleet gains new hosts.
+   Take the demo's 2,000 machines and 100 hosts at 70%, with no pins or groups. Add 12 hosts of eight times
+   the size, and put 15 of the machines on each. The plan empties all 12 and leaves 71 hosts in use, though
+   those 12 could hold everything. With 25 on each, it leaves 9. Emptying large hosts frees more capacity,
+   but NOTES.md ranks plans by the number of hosts.
+2. **Should a plan with budget left stop where a second call would go on?** The demo's fleet with
+   `-machines 20000 -hosts 4000 -hours 168 -fill 0.9 -budget 1000000` is left with 123 overloaded hosts
+   after 5,008 moves. Planning again at once clears 31 more. README.md doesn't tell a controller that
+   calling again can help when the budget wasn't used up.
