@@ -1,9 +1,7 @@
 # Notes
 
 ## Open questions about the spec
-- **What becomes of a marked host that holds a pinned machine?** The ticket moves every machine off a
-  marked host, but a pinned machine stays put. Taken as: the pin wins, and the host isn't in `Drained`.
-  Its other machines still leave, since each is progress, but after those of hosts that can be emptied.
+None.
 
 ## Rules that must always hold
 1. No move overloads its destination in any hour, even partway through the list.
@@ -31,7 +29,8 @@
   machine on a third host, and costs three moves. Two full hosts with no room elsewhere stay as they are.
 - No move is spent on parting machines that are marked apart but already share a host.
 - A capacity of 0 is only a capacity, and doesn't put a host out of service. A machine with no load in
-  any hour fits there, so it may stay, or even be sent there while the host still holds others.
+  any hour fits there, so it may stay or be sent there, even if the host is empty. The mark is the way to
+  keep a host out of service.
 - A profile with no hours is refused, since a machine of unknown load would seem to fit anywhere.
 - A machine that's listed twice in one group isn't kept apart from itself.
 - Fewer overloaded hosts count first, then less overload in total, then more drained hosts, then fewer
@@ -54,6 +53,7 @@
 ### Draining
 - Every machine that may leave a marked host is moved off it, idle ones too, even if nothing is overloaded
   and consolidation isn't asked for.
+- A pinned machine stays on a marked host, the others leave, and the host isn't in `Drained`.
 - Destinations are chosen, and room is made, as for an overload. So a drain may start using an empty host.
 - The budget goes to overloads first, then to draining, and then to consolidation.
 - Draining starts with the marked hosts that take the fewest moves to empty, counting the moves that make
@@ -78,7 +78,8 @@
 - A move isn't held back for an earlier one that can't start yet, unless it would take room that the
   earlier one needs. So a move of draining or consolidation may run before a move of relief that's
   waiting. It may even use spare room on the same host, so that the relief also waits for a departure.
-- Whatever the limits, waves add at most two seconds to a plan of 35,000 moves for 100,000 machines.
+- Whatever the limits, waves add at most two seconds to a plan of 35,000 moves for 100,000 machines (but
+  see the known limits).
 
 ## Known limits, which the owner has accepted
 - A call has no deadline and can't be canceled, and some fleets take minutes (README.md, Speed).
@@ -89,7 +90,12 @@
   100 of them. So a drain that's left unfinished may have been possible.
 - A later move can make an earlier one needless, and the earlier one stays in the list. On small crowded
   fleets that's about one move in 1,600.
+- Rarely, a move that lessens an overload spoils a cure of two moves, or a budget that's just enough
+  drains fewer hosts than it could.
+- On a large crowded fleet, a second call may gain more although the first had budget left.
 - The waves may not be the fewest possible.
+- Waves may add more than two seconds where thousands of swaps go by way of one spare host: about four
+  seconds for 5,000 swaps with 168 hours.
 - Of two moves to one host, the later may get the room in a wave, if the first was held back for a still
   earlier move. That's about one plan in tens of thousands on small crowded fleets. Every other rule for
   waves still holds there.

@@ -51,6 +51,8 @@ fmt.Printf("%+v %v\n", plan, placement)
 - Amounts are `uint32` in units of your choice, such as millicores and MiB. Profiles may cover any
   number of hours, as long as all cover the same.
 - `Budget: 0` only reports. `Consolidate: true` spends what's left of the budget on emptying hosts.
+- On a large crowded fleet, a second call may gain more although the first had budget left. If work
+  remains, call again until a plan has no moves.
 - A malformed request gives `ErrInvalid`. If the library runs out of memory or meets a bug, you get
   `ErrStopped`. Either way the placement is left as it was. The library sets no limit of its own on
   memory, so if Go runs out first, or the system kills the process for using too much, that ends it as usual.
@@ -63,7 +65,8 @@ empty after the last move, in rising order, including any that were empty alread
 **Power off the hosts in `Drained` only once every move has succeeded.** If one fails, plan again.
 
 - Destinations are chosen, and room is made, as for an overload. So an empty host may come into use.
-  Keep a host marked for as long as it's off, or it looks like any other empty one.
+  Keep a host marked for as long as it's off, or it looks like any other empty one. A capacity of 0 won't
+  do instead, since an idle machine may still be sent there.
 - The budget goes to overloads first, then to draining, and then to consolidation. Draining starts with
   the hosts that take the fewest moves to empty, and needn't finish in one plan.
 - A pinned machine stays put, and so does one for which no room is found. Its host's other machines still
@@ -164,7 +167,8 @@ all processors in use in the busiest hour. A call can't be canceled.
 
 Waves add about 0.1 s to the 35,622 moves of the fourth row, which take 16 waves with `PerHost` 2. With
 168 hours they add about half a second. Tests hold them to two seconds on plans where a few hosts have all
-the moves.
+the moves. They may add more where thousands of swaps go by way of one spare host: about four seconds for
+5,000 swaps with 168 hours.
 
 Each machine that's tried is compared with every host, so the time grows with both counts. Consolidating
 100,000 machines from 25,000 hosts takes 50 s. The slowest fleet that's known is a chain, in which each
