@@ -20,7 +20,7 @@ None.
 10. No move goes to a host that's marked `Drain`, even partway through the list.
 11. `Drained` lists exactly the marked hosts that end up with no machine, in rising order. That includes
     any that were empty already, whatever the budget.
-12. Draining changes neither the plan nor the speed of a request with no marked host.
+12. Draining adds neither moves nor time to a request with no marked host.
 
 ## Other rules
 - A load that equals the capacity isn't an overload.
@@ -84,8 +84,8 @@ None.
 ## Known limits, which the owner has accepted
 - A call has no deadline and can't be canceled, and some fleets take minutes (README.md, Speed).
 - To make room, the search looks at the 12 likeliest hosts for each machine, displaces machines two deep,
-  and stops after 300,000 dead ends in a call. So 12 hosts whose machines are all stuck, or some 2,000
-  hopeless hosts elsewhere, can hide a cure that takes two moves.
+  and stops after 300,000 dead ends in a call. A host that turns out to be full of stuck machines gives its
+  place to another. Some 2,000 hopeless hosts elsewhere can hide a cure that takes two moves.
 - Draining shares those limits. It also stops making room for a host's machines once that has failed for
   100 of them. So a drain that's left unfinished may have been possible.
 - A later move can make an earlier one needless, and the earlier one stays in the list. On small crowded

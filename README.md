@@ -184,7 +184,7 @@ hosts take a minute.
 | loads.stet, apart.stet, replay.stet, wave_check.stet | The proved sums, report and checks |
 | search.stet, relief.stet, consolidate.stet | Which hosts the search works on, and in what order |
 | evict.stet, excess.stet, cover.stet, shortcuts.stet | Which machines move, and how room is made |
-| board.stet, room.stet, leeway.stet | The search's working state, where a machine fits best, and where room could be made |
+| board.stet, room.stet, leeway.stet, jams.stet | The search's working state, where a machine fits best, and where room could be made |
 | waves.stet, queue.stet | Which moves go in which wave |
 | proofs/ | Lemmas for board.stet, shortcuts.stet and wave_check.stet, and proofs that `stet prove` saved |
 | hosts/go | The Go package, its tests and the demo |

@@ -6,6 +6,7 @@ import random
 import ./apart { Memberships, are_complete, list_memberships, meets_rival }
 import ./fleet { Fleet, Resource, is_well_formed }
 import ./harm
+import ./jams { Jams }
 import ./leeway { Leeway, list_leeways }
 import ./loads { sum_profiles }
 import ./plan {
@@ -43,6 +44,9 @@ pub type Board {
   pub readonly memory_weight: F64,
   // How often the search has found no place for a machine. Taking moves back doesn't lower this.
   pub dead_ends: Int = 0,
+  // How many of those were met in finding out that a host is jammed.
+  pub jam_dead_ends: Int = 0,
+  pub jams: Jams,
   memberships: Memberships,
   leeways: List<Leeway>,
   // Each machine's position among its host's residents.
@@ -128,6 +132,7 @@ pub fn Board.new(fleet: Fleet, placement: [Int]) -> Board {
     hosts[host].residents.push(machine)
   }
 
+  leeways = list_leeways(fleet, placement)
   Board {
     fleet,
     start: placement,
@@ -139,8 +144,9 @@ pub fn Board.new(fleet: Fleet, placement: [Int]) -> Board {
     }),
     cpu_weight: weight_of(fleet.hosts.sum(host => Int(host.cpu))),
     memory_weight: weight_of(fleet.hosts.sum(host => Int(host.memory))),
+    jams: Jams.new(leeways),
     memberships: list_memberships(fleet),
-    leeways: list_leeways(fleet, placement),
+    leeways,
     seats,
     distortions: List.filled(placement.size, 1.0),
   }
@@ -169,6 +175,7 @@ pub fn Board.start_over(edit self, edit rng: random.Rng) {
   claim @is_set_up_like(old self) and @moves.is_empty()
 
   @undo_to(0)
+  @jams = Jams.new(@leeways)
   for edit distortion in @distortions { distortion = (4.0 * rng.float() - 2.0).exp() }
   for edit state in @hosts { state.handicap = rng.float() }
 
@@ -197,6 +204,7 @@ pub fn Board.move(edit self, machine: Int, to: Int) {
 
   move = Move { machine, from: @placement[machine], to }
   @moves.push(move)
+  @jams.note_departure(machine, @fleet.machines[machine], move.from)
   relocate(edit @hosts, edit @seats, edit @placement, @fleet, move)
 }
 
@@ -208,6 +216,7 @@ pub fn Board.undo_to(edit self, kept: Size) {
     proof one_more_move(@fleet, @start, @moves, move)
     proof stays_well_formed(@fleet, @start, @moves)
     back = Move { ..move, from: move.to, to: move.from }
+    @jams.note_departure(back.machine, @fleet.machines[back.machine], back.from)
     relocate(edit @hosts, edit @seats, edit @placement, @fleet, back)
   }
 }
@@ -384,27 +393,36 @@ inline fn Board.fit_that_beats(
   if fit.beats(best) { fit } else { none }
 }
 
-// For each host, whether it holds a pinned machine that this one must stay apart from.
-fn Board.hosts_of_pinned_rivals(self, machine: Int) -> List<Bool> {
+// For each host, whether it holds a machine that stays, and that this one must stay apart from.
+fn Board.hosts_of_rivals(self, machine: Int, stays: fn(Int) -> Bool) -> List<Bool> {
   var has_rival = List.filled(@hosts.size, false)
   for group in @memberships[machine] {
     for other in @fleet.apart[group] {
-      if @fleet.machines[other].is_pinned { has_rival[@placement[other]] = true }
+      if stays(other) { has_rival[@placement[other]] = true }
     }
   }
 
   has_rival
 }
 
+// Whether a known obstacle would have to leave the host before it could take the machine.
+pub fn Board.is_jammed(self, host: Int, machine: Int, depth: Int) -> Bool {
+  obstacles = @jams.obstacles(depth)
+  not obstacles.leave_room(host, @fleet.machines[machine])
+    or @rivals_on(host, machine).any(rival => obstacles.machines.has(rival))
+}
+
 // Returns at most `count` open hosts that could hold the machine if all but their pinned machines
-// left, starting with those that seem to lack the least room.
-pub fn Board.nearest_hosts(self, machine: Int, count: Int) -> List<Int> {
+// left. Jammed hosts come last, and otherwise those that seem to lack the least room come first.
+pub fn Board.nearest_hosts(self, machine: Int, count: Int, depth: Int) -> List<Int> {
   claim every host in result { @is_open(host) }
 
   uses = @fleet.machines[machine]
   peaks = @peak_hours[machine]
-  has_pinned_rival = @hosts_of_pinned_rivals(machine)
-  var nearest = List<(F64, Int)>()
+  obstacles = @jams.obstacles(depth)
+  has_pinned_rival = @hosts_of_rivals(machine, rival => @fleet.machines[rival].is_pinned)
+  has_stuck_rival = @hosts_of_rivals(machine, rival => obstacles.machines.has(rival))
+  var nearest = List<((Bool, F64), Int)>()
   for host, state in @hosts {
     has = @fleet.hosts[host]
     if state.is_closed or has.is_draining { continue }
@@ -412,9 +430,11 @@ pub fn Board.nearest_hosts(self, machine: Int, count: Int) -> List<Int> {
     if uses.cpu[peaks.cpu] > has.cpu or uses.memory[peaks.memory] > has.memory { continue }
 
     lack = @weigh(state.cpu.lack(uses.cpu, peaks.cpu), state.memory.lack(uses.memory, peaks.memory))
-    if nearest.size == count and lack >= nearest[count - 1].0 { continue }
+    if nearest.size == count and (false, lack) >= nearest[count - 1].0 { continue }
+    rank = (has_stuck_rival[host] or not obstacles.leave_room(host, uses), lack)
+    if nearest.size == count and rank >= nearest[count - 1].0 { continue }
     if not @leeways[host].holds(uses) { continue }
-    nearest.insert(nearest.partition_point(each => each.0 <= lack), (lack, host))
+    nearest.insert(nearest.partition_point(each => each.0 <= rank), (rank, host))
     nearest.truncate(count)
   }
 

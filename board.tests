@@ -108,7 +108,23 @@ test "room is sought on just those hosts that could take a machine if all others
       expected = List
         .filled_by(fleet.hosts.size, host => host)
         .filter(to => model.moved(fleet, cleared, Move { machine, from, to }) is not none)
-      expect board.nearest_hosts(machine, fleet.hosts.size).sorted() == expected
+      expect board.nearest_hosts(machine, fleet.hosts.size, depth: 1).sorted() == expected
     }
   }
+}
+
+test "a host is jammed just while a stuck machine is in the way" {
+  fleet = Fleet { machines: [using([6]), using([5]), using([9])], hosts: hosts_of([10, 10, 10, 5]) }
+  var board = Board.new(fleet, [0, 1, 2])
+  board.jams.note_stuck(1, fleet.machines[1], 1)
+  expect board.nearest_hosts(0, 9, depth: 1) == [2, 1]
+  expect board.nearest_hosts(0, 9, depth: 2) == [1, 2]
+
+  board.move(1, 3)
+  board.move(0, 1)
+  board.jams.note_settled(0, fleet.machines[0], 1)
+  depth = each(1, 2)
+  expect board.is_jammed(1, 2, depth)
+  board.undo_to(0)
+  expect not board.is_jammed(1, 2, depth)
 }

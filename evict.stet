@@ -27,16 +27,20 @@ pub type Reach {
   pub readonly limit: Int,
   // How many times over a machine may displace others. With 0 it only goes where there's room.
   depth: Int,
-  max_dead_ends: Int,
+  max_setbacks: Int,
 }
 
 // Returns none if the search has tired of attempts of this depth.
 pub fn Reach.of(board: Board, limit: Int, depth: Int) -> Reach? {
   if depth > 0 and board.dead_ends >= stamina { return none }
-  Reach { limit, depth, max_dead_ends: board.dead_ends + patience }
+  Reach { limit, depth, max_setbacks: setbacks(board) + patience }
 }
 
-pub fn Reach.is_spent(self, board: Board) -> Bool { board.dead_ends >= @max_dead_ends }
+pub fn Reach.is_spent(self, board: Board) -> Bool { setbacks(board) >= @max_setbacks }
+
+// The dead ends that count against patience. Those that find a jam don't, or enough jammed hosts
+// would keep every attempt from reaching the others.
+fn setbacks(board: Board) -> Int { board.dead_ends - board.jam_dead_ends }
 
 // Ends all of a host's overloads, or else changes nothing and returns false.
 pub fn clear(edit board: Board, host: Int, reach: Reach) -> Bool {
@@ -50,8 +54,7 @@ pub fn clear(edit board: Board, host: Int, reach: Reach) -> Bool {
   if not is_clear and reach.depth == 0 and reach.is_spent(board) {
     var excess = Excess.of(board, host)
     excess.rule_out(excess.stuck_machines(board))
-    is_clear =
-      shed(edit board, excess, Reach { ..reach, max_dead_ends: board.dead_ends + patience })
+    is_clear = shed(edit board, excess, Reach { ..reach, max_setbacks: setbacks(board) + patience })
   }
 
   board.set_closed(host, false)
@@ -111,24 +114,50 @@ pub fn send_away(edit board: Board, machine: Int, reach: Reach) -> Bool {
   }
 
   board.dead_ends += 1
+  board.jams.note_stuck(machine, board.fleet.machines[machine], board.placement[machine])
   if reach.depth == 0 or reach.limit - board.moves.size < 2 or reach.is_spent(board) {
     return false
   }
 
-  for host in board.nearest_hosts(machine, breadth) {
-    invariant board.is_set_up_like(old board) and board.moves == old board.moves
+  displace_others(edit board, machine, reach)
+}
 
-    inner = Reach { ..reach, limit: reach.limit - 1, depth: reach.depth - 1 }
-    if make_room(edit board, host, machine, inner) {
-      board.move(machine, host)
-      return true
-    }
-
-    board.dead_ends += 1
-    if reach.is_spent(board) { break }
+// Makes room for a machine and moves it there, or else changes nothing and returns false. A host
+// that turns out to be jammed gives its place among the likeliest to another.
+fn displace_others(edit board: Board, machine: Int, reach: Reach) -> Bool {
+  proved require board.moves.size < reach.limit
+  claim board.continues(old board, reach.limit)
+  claim result or board.moves == old board.moves
+  claim if result {
+    has_left(board, machine) and board.moves.size > old board.moves.size
   }
 
-  false
+  inner = Reach { ..reach, limit: reach.limit - 1, depth: reach.depth - 1 }
+  loop {
+    invariant board.is_set_up_like(old board) and board.moves == old board.moves
+
+    var has_found_jam = false
+    for host in board.nearest_hosts(machine, breadth, reach.depth) {
+      invariant board.is_set_up_like(old board) and board.moves == old board.moves
+
+      (before, was_jammed) = (board.dead_ends, board.is_jammed(host, machine, reach.depth))
+      if make_room(edit board, host, machine, inner) {
+        board.move(machine, host)
+        board.jams.note_settled(machine, board.fleet.machines[machine], host)
+        return true
+      }
+
+      board.dead_ends += 1
+      if not was_jammed and board.is_jammed(host, machine, reach.depth) {
+        board.jam_dead_ends += board.dead_ends - before
+        has_found_jam = true
+      }
+
+      if reach.is_spent(board) or board.dead_ends >= stamina { return false }
+    }
+
+    if not has_found_jam { return false }
+  }
 }
 
 // Stops at the first machine that can't leave, and returns false without taking any move back.
@@ -170,9 +199,21 @@ fn make_room(edit board: Board, host: Int, guest: Int, reach: Reach) -> Bool {
 
   // The machines to shed are chosen by code that isn't proved, so the board has the last word.
   has_room = send_all_away(edit board, rivals, reach)
-    and shed(edit board, Excess.of(board, host, guest), reach)
+    and shed(edit board, excess_for(board, host, guest, reach.depth + 1), reach)
     and board.allows(guest, host)
   board.set_closed(host, false)
   if not has_room { board.undo_to(start) }
   has_room
+}
+
+// What a host has to shed for a guest. Known obstacles are only tried if the others aren't enough.
+fn excess_for(board: Board, host: Int, guest: Int, depth: Int) -> Excess {
+  claim result.spares_pinned(board.fleet)
+
+  var excess = Excess.of(board, host, guest)
+  if not board.is_jammed(host, guest, depth) {
+    excess.rule_out(board.jams.obstacles(depth).machines)
+  }
+
+  excess
 }

@@ -16,13 +16,25 @@ pub fn list_leeways(fleet: Fleet, placement: [Int]) -> List<Leeway> {
   })
 
   for machine, uses in fleet.machines {
-    if not uses.is_pinned { continue }
-    edit leeway = leeways[placement[machine]]
-    leeway.cpu.admit(uses.cpu)
-    leeway.memory.admit(uses.memory)
+    if uses.is_pinned { leeways[placement[machine]].admit(uses) }
   }
 
   leeways
+}
+
+// Sets room aside for a machine that stays.
+pub fn Leeway.admit(edit self, uses: Machine) {
+  require uses.cpu.size == @cpu.by_hour.size, uses.memory.size == @memory.by_hour.size
+
+  @cpu.admit(uses.cpu)
+  @memory.admit(uses.memory)
+}
+
+pub fn Leeway.release(edit self, uses: Machine) {
+  require uses.cpu.size == @cpu.by_hour.size, uses.memory.size == @memory.by_hour.size
+
+  @cpu.release(uses.cpu)
+  @memory.release(uses.memory)
 }
 
 pub fn Leeway.holds(self, uses: Machine) -> Bool {
