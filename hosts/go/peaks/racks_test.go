@@ -78,3 +78,60 @@ func TestDrainsMoreThanADozenHosts(t *testing.T) {
 	s.expect(t, 1_000, outcome{moves: 1_000, drained: 50})
 	s.expect(t, ample, outcome{moves: 1_000, drained: 50})
 }
+
+// Five moves clear each of the first n hosts.
+func manyOverloads(n int) site {
+	return siteOf(
+		rack{hosts: n, capacity: 79, machines: times(20, 4)},
+		rack{hosts: n, capacity: 80, machines: times(80, 1)},
+		rack{hosts: 2 * n, capacity: 3},
+	)
+}
+
+func TestClearsManyHostsThatNeedRoomMade(t *testing.T) {
+	s := manyOverloads(500)
+	s.expect(t, 5, outcome{moves: 5, overloaded: 499})
+	s.expect(t, 2_500, outcome{moves: 2_500})
+	s.expect(t, ample, outcome{moves: 2_500})
+	manyOverloads(100).expect(t, ample, outcome{moves: 500})
+}
+
+// A hundred moves drain each of the first n hosts.
+func largeDrain(n int) site {
+	return siteOf(
+		rack{hosts: n, capacity: 80, machines: times(20, 4), marked: true},
+		rack{hosts: n, capacity: 80, machines: times(80, 1)},
+		rack{hosts: 27 * n, capacity: 3},
+	)
+}
+
+func TestDrainsManyHostsThatNeedRoomMade(t *testing.T) {
+	s := largeDrain(100)
+	s.expect(t, 5, outcome{moves: 5, left: 1_999})
+	s.expect(t, 100, outcome{moves: 100, drained: 1, left: 1_980})
+	s.expect(t, 10_000, outcome{moves: 10_000, drained: 100})
+	s.expect(t, ample, outcome{moves: 10_000, drained: 100})
+}
+
+// amongHopeless puts the racks after n hosts whose overloads can't be lessened, and 20 full ones.
+func amongHopeless(n int, racks ...rack) site {
+	return siteOf(append([]rack{
+		{hosts: n, capacity: 1_000, machines: times(11, 100)},
+		{hosts: 20, capacity: 1_000, machines: times(10, 100)},
+	}, racks...)...)
+}
+
+func TestDrainsAmongHopelessHosts(t *testing.T) {
+	for _, n := range []int{100, 300, 3_000} {
+		s := amongHopeless(n,
+			rack{hosts: 1, capacity: 10, machines: []int{8}, marked: true},
+			rack{hosts: 1, capacity: 10, machines: []int{3}},
+			rack{hosts: 1, capacity: 4},
+		)
+		machine, host := 11*n+200, n+20
+		want := []peaks.Move{{Machine: machine + 1, From: host + 1, To: host + 2}, {Machine: machine, From: host, To: host + 1}}
+		if plan := s.expect(t, 9, outcome{moves: 2, overloaded: n, drained: 1}); !slices.Equal(plan.Moves, want) {
+			t.Errorf("got %v, and not %v", plan.Moves, want)
+		}
+	}
+}
