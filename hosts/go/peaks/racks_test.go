@@ -1,6 +1,7 @@
 package peaks_test
 
 import (
+	"math/rand/v2"
 	"slices"
 	"testing"
 	"time"
@@ -37,6 +38,20 @@ func siteOf(racks ...rack) (s site) {
 		}
 	}
 	return s
+}
+
+// renumbered returns the same site, with its hosts and its machines in a random order.
+func (s site) renumbered(rng *rand.Rand) (next site) {
+	hosts := rng.Perm(len(s.fleet.Hosts))
+	next.fleet.Hosts = make([]peaks.Host, len(hosts))
+	for was, host := range hosts {
+		next.fleet.Hosts[host] = s.fleet.Hosts[was]
+	}
+	for _, was := range rng.Perm(len(s.placement)) {
+		next.fleet.Machines = append(next.fleet.Machines, s.fleet.Machines[was])
+		next.placement = append(next.placement, hosts[s.placement[was]])
+	}
+	return next
 }
 
 // outcome counts a plan's moves, the hosts that end up overloaded or drained, and the machines that
