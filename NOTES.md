@@ -55,7 +55,8 @@ None.
   and consolidation isn't asked for.
 - A pinned machine stays on a marked host, the others leave, and the host isn't in `Drained`.
 - Destinations are chosen, and room is made, as for an overload. So a drain may start using an empty host.
-- The budget goes to overloads first, then to draining, and then to consolidation.
+- The budget goes to overloads first, then to draining, and then to consolidation. Overloads that can't use
+  it hold up neither of those, however many there are.
 - Draining starts with the marked hosts that take the fewest moves to empty, counting the moves that make
   room. Hosts that the search can't empty with any budget come last.
 - A drain needn't finish in one plan. Where it can't, the machines that need no room made leave first.
@@ -83,9 +84,10 @@ None.
 
 ## Known limits, which the owner has accepted
 - A call has no deadline and can't be canceled, and some fleets take minutes (README.md, Speed).
-- To make room, the search looks at the 12 likeliest hosts for each machine, displaces machines two deep,
-  and stops after 300,000 dead ends in a call. A host that turns out to be full of stuck machines gives its
-  place to another. Some 2,000 hopeless hosts elsewhere can hide a cure that takes two moves.
+- To make room, the search looks at the 12 likeliest hosts for each machine, and displaces machines two
+  deep. A host that turns out to be full of stuck machines gives its place to another.
+- Relief, draining and consolidation each stop making room once they've wasted some 300,000 dead ends in a
+  call. Work that's kept isn't counted.
 - Draining shares those limits. It also stops making room for a host's machines once that has failed for
   100 of them. So a drain that's left unfinished may have been possible.
 - A later move can make an earlier one needless, and the earlier one stays in the list. On small crowded

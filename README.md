@@ -182,7 +182,8 @@ hosts take a minute.
 | fleet.stet, plan.stet, harm.stet | The request, the answer, and the rules that the claims use |
 | wave_rules.stet, wave_harm.stet | The rules for waves |
 | loads.stet, apart.stet, replay.stet, wave_check.stet | The proved sums, report and checks |
-| search.stet, relief.stet, consolidate.stet | Which hosts the search works on, and in what order |
+| search.stet, relief.stet, drain.stet, consolidate.stet | Which hosts the search works on, and in what order |
+| stamina.stet | How much effort each part of the search may waste |
 | evict.stet, excess.stet, cover.stet, shortcuts.stet | Which machines move, and how room is made |
 | board.stet, room.stet, leeway.stet, jams.stet | The search's working state, where a machine fits best, and where room could be made |
 | waves.stet, queue.stet | Which moves go in which wave |

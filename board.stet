@@ -15,6 +15,7 @@ import ./plan {
 }
 import ./room { Room }
 import ./shortcuts
+import ./stamina { Stamina }
 
 pub data HostState {
   cpu: Room,
@@ -47,6 +48,7 @@ pub type Board {
   // How many of those were met in finding out that a host is jammed.
   pub jam_dead_ends: Int = 0,
   pub jams: Jams,
+  pub stamina: Stamina = Stamina.new(),
   memberships: Memberships,
   leeways: List<Leeway>,
   // Each machine's position among its host's residents.

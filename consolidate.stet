@@ -51,8 +51,11 @@ pub fn empty_hosts(edit board: Board, budget: Int, depth: Int) {
       if board.is_open(each) { (old board.placement).has(each) }
     }
 
-    reach = Reach.of(board, budget, depth) else break
-    _ = try_to_empty(edit board, host, reach)
+    reach = Reach.of(board, :emptying, budget, depth) else break
+    dead_ends = board.dead_ends
+    if not try_to_empty(edit board, host, reach) and depth > 0 {
+      board.stamina.waste(:emptying, board.dead_ends - dead_ends)
+    }
   }
 
   prove if depth == 0 and board.moves.size == old board.moves.size and board.moves.size < budget {

@@ -4,18 +4,20 @@ import ./board { Board }
 import ./evict { Reach }
 import ./fleet { Fleet, is_well_formed }
 import ./plan { has_nothing_to_drain, is_draining, is_pinned, lists_drained, no_move_drains }
+import ./stamina { Task }
 
 // Making room reads all of a destination's machines, so trying it for each of a crowd that's stuck
 // would be quadratic. An effort is given up for a host once it has failed this many times.
 const max_failures = 100
 
-// The ways to send one machine away, from the cheapest. They go as deep as relief does.
-table Effort   | max_moves: Int? | depth: Int {
-  direct       | 1               | 0
-  one_detour   | 2               | 1
-  two_detours  | 3               | 2
-  many_detours | none            | 1
-  deep_detours | none            | 2
+// The ways to send one machine away, from the cheapest. They go as deep as relief does. The task is
+// the one that pays when its host can't be emptied whole.
+table Effort   | max_moves: Int? | depth: Int | task: Task {
+  direct       | 1               | 0          | :quick_drain
+  one_detour   | 2               | 1          | :quick_drain
+  two_detours  | 3               | 2          | :quick_drain
+  many_detours | none            | 1          | :partial_drain
+  deep_detours | none            | 2          | :deep_drain
 }
 
 // A draining host that's waiting for its turn. It's taken to need one move for each machine, until
@@ -60,20 +62,25 @@ pub fn empty_hosts(edit board: Board, budget: Int) {
       overlooks_none(old board, jobs.items(), leftovers)
     }
 
-    start = board.moves.size
+    (start, dead_ends) = (board.moves.size, board.dead_ends)
     leaving = movable_machines(board, job.host)
     has_pinned = leaving.size < board.hosts[job.host].residents.size
     if has_pinned or not try_all(edit board, leaving) {
+      board.stamina.waste(:whole_drain, board.dead_ends - dead_ends)
       leftovers.append(leaving)
       continue
     }
 
     // A job only goes back with more moves than it had, so this ends.
     moves = board.moves.size - start
-    if jobs.peek() is some(next) and next.moves < moves {
+    if jobs.peek() is some(next)
+        and next.moves < moves
+        and not board.stamina.is_tired(:quick_drain) {
+      board.stamina.waste(:quick_drain, board.dead_ends - dead_ends)
       board.undo_to(start)
       jobs.push(Job { ..job, moves }, is_sooner)
     } else if board.moves.size > budget {
+      board.stamina.waste(:whole_drain, board.dead_ends - dead_ends)
       board.undo_to(start)
       send_some_away(edit board, leaving, budget)
     }
@@ -139,7 +146,7 @@ fn send_away(edit board: Board, machine: Int) -> Bool {
   claim result == (board.moves.size > old board.moves.size)
 
   for effort in Effort.all {
-    if attempt(edit board, machine, effort, Int.max_value()) { return true }
+    if attempt(edit board, machine, effort, :whole_drain, Int.max_value()) { return true }
   }
 
   false
@@ -176,7 +183,12 @@ fn send_some_away(edit board: Board, take machines: List<Int>, budget: Int) {
 
       host = board.placement[machine]
       is_worth_trying = effort is :direct or (failures.get(host) else 0) < max_failures
-      if is_worth_trying and attempt(edit board, machine, effort, budget) { continue }
+      dead_ends = board.dead_ends
+      if is_worth_trying and attempt(edit board, machine, effort, effort.task, budget) { continue }
+      if effort.depth > 0 {
+        board.stamina.waste(effort.task, board.dead_ends - dead_ends)
+      }
+
       stuck.push(machine)
       failures.increment(host)
     }
@@ -190,7 +202,7 @@ spec fn are_stuck(board: Board, machines: [Int]) -> Bool {
 }
 
 // Moves a machine off its draining host, or else changes nothing and returns false.
-fn attempt(edit board: Board, machine: Int, effort: Effort, budget: Int) -> Bool {
+fn attempt(edit board: Board, machine: Int, effort: Effort, task: Task, budget: Int) -> Bool {
   proved require not is_pinned(board.fleet, machine)
   claim board.continues(old board, budget)
   claim result == (board.moves.size > old board.moves.size)
@@ -199,7 +211,7 @@ fn attempt(edit board: Board, machine: Int, effort: Effort, budget: Int) -> Bool
   }
 
   limit = if effort.max_moves is some(most) { min(board.moves.size + most, budget) } else { budget }
-  reach = Reach.of(board, limit, effort.depth) else return false
+  reach = Reach.of(board, task, limit, effort.depth) else return false
   evict.send_away(edit board, machine, reach)
 }
 

@@ -7,16 +7,13 @@ import ./board { Board }
 import ./cover
 import ./excess { Excess }
 import ./plan { is_pinned, may_go }
+import ./stamina { Task }
 
 // How many hosts are considered for making room.
 const breadth = 12
 
 // How many dead ends one attempt may meet.
 const patience = 200
-
-// After this many dead ends in all, machines only go where there's already room. That keeps a large
-// fleet that's hopelessly full from taking many minutes.
-pub const stamina = 300_000
 
 // Choosing among this many machines is about as much work as a dead end, and counts as one.
 const offers_per_dead_end = 100
@@ -27,13 +24,20 @@ pub type Reach {
   pub readonly limit: Int,
   // How many times over a machine may displace others. With 0 it only goes where there's room.
   depth: Int,
+  // Where its patience ends, and where its task's stamina would.
   max_setbacks: Int,
+  max_dead_ends: Int,
 }
 
-// Returns none if the search has tired of attempts of this depth.
-pub fn Reach.of(board: Board, limit: Int, depth: Int) -> Reach? {
-  if depth > 0 and board.dead_ends >= stamina { return none }
-  Reach { limit, depth, max_setbacks: setbacks(board) + patience }
+// Returns none if the attempt would make room, and the task has tired of that.
+pub fn Reach.of(board: Board, task: Task, limit: Int, depth: Int) -> Reach? {
+  if depth > 0 and board.stamina.is_tired(task) { return none }
+  Reach {
+    limit,
+    depth,
+    max_setbacks: setbacks(board) + patience,
+    max_dead_ends: board.dead_ends + board.stamina.left(task),
+  }
 }
 
 pub fn Reach.is_spent(self, board: Board) -> Bool { setbacks(board) >= @max_setbacks }
@@ -153,7 +157,7 @@ fn displace_others(edit board: Board, machine: Int, reach: Reach) -> Bool {
         has_found_jam = true
       }
 
-      if reach.is_spent(board) or board.dead_ends >= stamina { return false }
+      if reach.is_spent(board) or board.dead_ends >= reach.max_dead_ends { return false }
     }
 
     if not has_found_jam { return false }

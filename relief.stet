@@ -5,6 +5,7 @@ import ./cover
 import ./evict { Reach }
 import ./excess { Excess }
 import ./plan { adds_to_overload, is_pinned, no_move_helps, no_move_relieves }
+import ./stamina { Task }
 
 const max_depth = 2
 
@@ -68,11 +69,14 @@ fn attempt(edit board: Board, job: Job, budget: Int) -> Bool {
 
   is_counted = job.detours <= max_counted_detours
   limit = if is_counted { min(board.moves.size + job.fewest + job.detours, budget) } else { budget }
+  task: Task = if is_counted { :quick_cure } else { :any_cure }
+  dead_ends = board.dead_ends
   for depth in 0..=min(job.detours, max_depth) {
-    reach = Reach.of(board, limit, depth) else break
+    reach = Reach.of(board, task, limit, depth) else break
     if evict.clear(edit board, job.host, reach) { return true }
   }
 
+  if job.detours > 0 { board.stamina.waste(task, board.dead_ends - dead_ends) }
   false
 }
 
@@ -114,10 +118,14 @@ pub fn ease_hosts(edit board: Board, budget: Int) {
           and every done in overloaded[..at] { no_move_relieves(fleet, placement, done.1) }
       }
 
-      reach = Reach.of(board, budget, depth) else return
+      reach = Reach.of(board, :easing, budget, depth) else return
+      (start, dead_ends) = (board.moves.size, board.dead_ends)
       board.set_closed(host, true)
       ease(edit board, host, reach)
       board.set_closed(host, false)
+      if depth > 0 and board.moves.size == start {
+        board.stamina.waste(:easing, board.dead_ends - dead_ends)
+      }
     }
   }
 }

@@ -4,13 +4,13 @@ import random
 import ./board { Board, stays_calm }
 import ./consolidate
 import ./drain
-import ./evict { stamina }
 import ./fleet { Fleet, is_well_formed }
 import ./plan {
   Goal, Move, after_moves, has_no_overload, has_nothing_to_drain, is_workable, no_move_drains,
   no_move_frees_a_host, no_move_helps, only_consolidates,
 }
 import ./relief
+import ./stamina { stage_allowance }
 
 // An early move can take the room that a later one needs, so a small fleet is searched several
 // times with other preferences. The retries together read about this many hours of machines and
@@ -30,11 +30,11 @@ pub fn propose(fleet: Fleet, placement: [Int], budget: Int, goal: Goal = :reliev
   claim respects_calm(fleet, placement, result, goal)
 
   if fleet.machines.is_empty() or budget == 0 { return [] }
-  var board = Board.new(fleet, placement), later = LaterDeadEnds {}
-  search(edit board, budget, goal, edit later)
+  var board = Board.new(fleet, placement)
+  var relief_dead_ends = search(edit board, budget, goal)
 
   // Without a dead end, each host got its first choice of machines to send away.
-  if board.dead_ends + later.draining + later.consolidating == 0 { return board.moves }
+  if board.dead_ends == 0 { return board.moves }
 
   var best = board.moves, best_score = score(board, goal)
   var rng = random.new(0)  // The same request always gets the same plan.
@@ -42,9 +42,10 @@ pub fn propose(fleet: Fleet, placement: [Int], budget: Int, goal: Goal = :reliev
   for _ in 0..min(retry_allowance / size, max_retries) {
     invariant is_workable(fleet, placement, best) and best.size <= budget
 
-    if board.dead_ends >= stamina { break }
+    // Only relief decides this, so that asking for more never costs it a retry.
+    if relief_dead_ends >= stage_allowance { break }
     board.start_over(edit rng)
-    search(edit board, budget, goal, edit later)
+    relief_dead_ends += search(edit board, budget, goal)
     next_score = score(board, goal)
     if next_score.beats(best_score) { (best, best_score) = (board.moves, next_score) }
   }
@@ -77,30 +78,25 @@ spec fn respects_calm(fleet: Fleet, start: [Int], moves: [Move], goal: Goal) -> 
     or (goal is :consolidate and only_consolidates(start, moves))
 }
 
-// The dead ends of the stages after relief. Each is kept out of the board's count until its stage
-// begins, or it would cost the stages before it some of their retries.
-type LaterDeadEnds { draining: Int = 0, consolidating: Int = 0 }
-
 // Relieves the overloads, then empties the draining hosts, and then others if that's the goal.
-fn search(edit board: Board, budget: Int, goal: Goal, edit later: LaterDeadEnds) {
+// Returns how many dead ends the first of those stages met.
+fn search(edit board: Board, budget: Int, goal: Goal) -> Int {
   proved require board.is_all_open(), board.moves.is_empty(), budget >= 0
   claim board.is_set_up_like(old board) and is_finished(board, budget)
   claim if goal is :consolidate { is_gathered(board.fleet, board.start, board.moves, budget) }
   claim respects_calm(board.fleet, board.start, board.moves, goal)
 
+  before = board.dead_ends
   relieve(edit board, budget)
-  dead_ends = board.dead_ends
-
-  board.dead_ends += later.draining
+  (dead_ends, after_relief) = (board.dead_ends - before, board.stamina)
   evacuate(edit board, budget)
-  later.draining = board.dead_ends - dead_ends
-  if goal is :consolidate {
-    board.dead_ends += later.consolidating
-    gather(edit board, budget)
-    later.consolidating = board.dead_ends - dead_ends - later.draining
-  }
+  after_draining = board.stamina
+  if goal is :consolidate { gather(edit board, budget) }
 
-  board.dead_ends = dead_ends
+  // A stage runs those before it again, which mustn't leave them less for their retries.
+  board.stamina.restore(:relief, after_relief)
+  board.stamina.restore(:draining, after_draining)
+  dead_ends
 }
 
 // Each gain may open the way to another. This ends, since a gain lowers the total overload.

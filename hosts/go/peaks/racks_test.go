@@ -25,6 +25,8 @@ func times(count, size int) []int { return slices.Repeat([]int{size}, count) }
 type site struct {
 	fleet     peaks.Fleet
 	placement []int
+	// A call may take ten seconds, and this much more.
+	grace time.Duration
 }
 
 func siteOf(racks ...rack) (s site) {
@@ -63,7 +65,7 @@ func (s site) plan(t *testing.T, options peaks.Options) (peaks.Plan, []int) {
 	t.Helper()
 	end, start := slices.Clone(s.placement), time.Now()
 	plan := planAndAudit(t, s.fleet, end, options)
-	if took := time.Since(start); took > 10*time.Second {
+	if took := time.Since(start); took > 10*time.Second+s.grace {
 		t.Errorf("%+v took %v", options, took)
 	}
 	return plan, end

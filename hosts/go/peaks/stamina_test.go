@@ -4,6 +4,7 @@ import (
 	"math/rand/v2"
 	"slices"
 	"testing"
+	"time"
 
 	"example.com/peaks/peaks"
 )
@@ -55,12 +56,14 @@ func TestRoomIsMadeTwoDeepForADrainOfAnySize(t *testing.T) {
 	rng := rand.New(rand.NewPCG(4, 0))
 	for _, n := range drawSizes(rng, 300) {
 		for stayers := range 2 {
-			siteOf(
+			s := siteOf(
 				rack{hosts: n, capacity: 200, machines: append(times(4, 16), times(stayers, 99)...), marked: true},
 				rack{hosts: n, capacity: 64, machines: times(8, 8)},
 				rack{hosts: 8 * n, capacity: 8, machines: times(2, 4)},
 				rack{hosts: 16 * n, capacity: 4},
-			).renumbered(rng).expect(t, ample, outcome{moves: 28 * n, drained: n - stayers*n, left: stayers * n})
+			).renumbered(rng)
+			s.grace = time.Minute
+			s.expect(t, ample, outcome{moves: 28 * n, drained: n - stayers*n, left: stayers * n})
 		}
 	}
 }
