@@ -407,6 +407,23 @@ fn Board.hosts_of_rivals(self, machine: Int, stays: fn(Int) -> Bool) -> List<Boo
   has_rival
 }
 
+// A quick test that more than this many machines would have to leave before a host could take a
+// guest. It may miss that, but is never wrong to say so.
+pub fn Board.needs_more_moves(self, host: Int, guest: Int, moves: Int) -> Bool {
+  state = @hosts[host]
+  if moves >= state.residents.size { return false }
+
+  var most_cpu = 0, most_memory = 0
+  for machine in state.residents {
+    most_cpu = max(most_cpu, @fleet.machines[machine].cpu[@peak_hours[machine].cpu])
+    most_memory = max(most_memory, @fleet.machines[machine].memory[@peak_hours[machine].memory])
+  }
+
+  uses = @fleet.machines[guest]
+  state.cpu.lack(uses.cpu, @peak_hours[guest].cpu) > moves * most_cpu
+    or state.memory.lack(uses.memory, @peak_hours[guest].memory) > moves * most_memory
+}
+
 // Whether a known obstacle would have to leave the host before it could take the machine.
 pub fn Board.is_jammed(self, host: Int, machine: Int, depth: Int) -> Bool {
   obstacles = @jams.obstacles(depth)

@@ -128,3 +128,11 @@ test "a host is jammed just while a stuck machine is in the way" {
   board.undo_to(0)
   expect not board.is_jammed(1, 2, depth)
 }
+
+test "a host needs as many moves as its largest machines would take to make the room" {
+  guest = each(Machine { cpu: [7], memory: [0] }, Machine { cpu: [0], memory: [70] })
+  machines = [guest] + List.filled(3, Machine { cpu: [3], memory: [30] })
+  fleet = Fleet { machines, hosts: hosts_of([10, 10]) }
+  moves = each(0, 1, 2, 3, Int.max_value())
+  expect Board.new(fleet, [0, 1, 1, 1]).needs_more_moves(1, 0, moves) == (moves < 2)
+}

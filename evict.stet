@@ -197,6 +197,7 @@ fn make_room(edit board: Board, host: Int, guest: Int, reach: Reach) -> Bool {
 
   rivals = board.rivals_on(host, guest)
   if rivals.any(rival => board.fleet.machines[rival].is_pinned) { return false }
+  if board.needs_more_moves(host, guest, reach.limit - board.moves.size) { return false }
 
   start = board.moves.size
   board.set_closed(host, true)
