@@ -1,6 +1,7 @@
 package peaks_test
 
 import (
+	"flag"
 	"math/rand/v2"
 	"slices"
 	"testing"
@@ -12,16 +13,18 @@ import (
 // The search's effort is bounded, but work that can be done mustn't go undone because other work
 // has used that up. Only large fleets can show it, so these are drawn here and not in Stet.
 
-// drawSizes returns the largest size, and then one from each half of what's left, down to 1.
+var allSizes = flag.Bool("all-sizes", false, "draw fleets of many sizes, as slow/sizes.sh does")
+
+// drawSizes returns the largest size, and if asked, one from the top half of what's left, down to 1.
 func drawSizes(rng *rand.Rand, largest int) []int {
 	sizes := []int{largest}
-	for n := largest; n > 0; n /= 2 {
+	for n := largest; *allSizes && n > 0; n /= 2 {
 		sizes = append(sizes, n-rng.IntN((n+1)/2))
 	}
 	return sizes
 }
 
-func TestABudgetClearsAsManyHostsInAFleetOfAnySize(t *testing.T) {
+func TestStaminaLastsToClearAllThatTheBudgetAllows(t *testing.T) {
 	rng := rand.New(rand.NewPCG(1, 0))
 	for _, n := range drawSizes(rng, 500) {
 		s, cleared := manyOverloads(n).renumbered(rng), 1+rng.IntN(n)
@@ -30,7 +33,7 @@ func TestABudgetClearsAsManyHostsInAFleetOfAnySize(t *testing.T) {
 	}
 }
 
-func TestABudgetDrainsAsMuchInAFleetOfAnySize(t *testing.T) {
+func TestStaminaLastsToDrainAllThatTheBudgetAllows(t *testing.T) {
 	rng := rand.New(rand.NewPCG(2, 0))
 	for _, n := range drawSizes(rng, 100) {
 		s, gone := largeDrain(n).renumbered(rng), 1+rng.IntN(20*n)
@@ -40,7 +43,7 @@ func TestABudgetDrainsAsMuchInAFleetOfAnySize(t *testing.T) {
 }
 
 // Each overload takes ten moves to end, and five to lessen.
-func TestABudgetThatClearsNoHostLessensOneInAFleetOfAnySize(t *testing.T) {
+func TestStaminaLastsToLessenAnOverload(t *testing.T) {
 	rng := rand.New(rand.NewPCG(3, 0))
 	for _, n := range drawSizes(rng, 1_000) {
 		siteOf(
@@ -52,7 +55,10 @@ func TestABudgetThatClearsNoHostLessensOneInAFleetOfAnySize(t *testing.T) {
 }
 
 // Each machine of 16 takes seven moves, and one of 99 fits nowhere.
-func TestRoomIsMadeTwoDeepForADrainOfAnySize(t *testing.T) {
+func TestStaminaLastsToMakeRoomTwoDeep(t *testing.T) {
+	if !*allSizes {
+		t.Skip("slow/sizes.sh runs this")
+	}
 	rng := rand.New(rand.NewPCG(4, 0))
 	for _, n := range drawSizes(rng, 300) {
 		for stayers := range 2 {
@@ -69,7 +75,7 @@ func TestRoomIsMadeTwoDeepForADrainOfAnySize(t *testing.T) {
 }
 
 // Draining or consolidation can empty each host of 8, once room has been made on a host of 9.
-func TestHopelessOverloadsCostOtherHostsNothing(t *testing.T) {
+func TestStaminaLastsAmongHopelessOverloads(t *testing.T) {
 	rng := rand.New(rand.NewPCG(5, 0))
 	for _, hopeless := range drawSizes(rng, 1_500) {
 		for _, marked := range []bool{false, true} {
