@@ -7,6 +7,7 @@ import (
 	"time"
 
 	"example.com/peaks/peaks"
+	"example.com/peaks/sample"
 )
 
 // These fleets have many like hosts, so the best plan is known from the way that they're built.
@@ -151,4 +152,35 @@ func TestDrainsAmongHopelessHosts(t *testing.T) {
 			t.Errorf("got %v, and not %v", plan.Moves, want)
 		}
 	}
+}
+
+func (s site) expectConsolidated(t *testing.T, most int) {
+	t.Helper()
+	plan, end := s.plan(t, peaks.Options{Budget: ample, Consolidate: true})
+	slices.Sort(end)
+	if used := len(slices.Compact(end)); used > most || len(plan.Overloads) > 0 {
+		t.Errorf("%d hosts are in use where %d would do, and %d overloads remain", used, most, len(plan.Overloads))
+	}
+}
+
+func TestFillsManyLargeHosts(t *testing.T) {
+	siteOf(
+		rack{hosts: 500, capacity: 100, machines: []int{1}},
+		rack{hosts: 5_000, capacity: 10, machines: []int{4, 5}},
+	).expectConsolidated(t, 500)
+}
+
+func TestFillsNewHostsInARealFleet(t *testing.T) {
+	fleet, placement := sample.New(sample.Shape{Machines: 2_000, Hosts: 100, Hours: 24, Fill: 0.7, Seed: 1})
+	fleet.Apart = nil
+	for machine := range placement {
+		fleet.Machines[machine].Pinned = false
+	}
+	for range 12 {
+		fleet.Hosts = append(fleet.Hosts, peaks.Host{CPU: 8 * fleet.Hosts[0].CPU, Memory: 8 * fleet.Hosts[0].Memory})
+	}
+	for machine := range 180 {
+		placement[machine] = 100 + machine/15
+	}
+	site{fleet: fleet, placement: placement}.expectConsolidated(t, 12)
 }
