@@ -47,6 +47,8 @@ None.
   A host that stays in use may still take machines, and give some up to make room for them. Relieving
   an overload may start using an empty host, and consolidation may then add to it.
 - Consolidation tries every host that holds no pinned machine, however many others can't be emptied.
+- A lightly used large host is filled instead of emptied where that frees more hosts within the budget.
+  README.md has the rule and its limit.
 - Asking for consolidation never leaves more hosts overloaded than not asking would.
 - The same request always gets the same plan. The search's effort is bounded by counts, not by time.
 

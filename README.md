@@ -57,6 +57,16 @@ fmt.Printf("%+v %v\n", plan, placement)
   `ErrStopped`. Either way the placement is left as it was. The library sets no limit of its own on
   memory, so if Go runs out first, or the system kills the process for using too much, that ends it as usual.
 
+### Consolidate
+Consolidation empties the hosts with the fewest machines first. If the hosts in use differ in size, it also
+tries starting with the smallest, and sending their machines only to larger ones. It keeps the better plan.
+So a lightly used large host is filled instead of emptied where that frees more hosts within the budget.
+
+That may not give the fewest hosts. The choice is made once for the whole fleet, so a tight budget might do
+better by filling some large hosts and emptying others. A host's size is its share of the fleet's processors
+plus its share of the memory, even if only one is scarce. And consolidation never starts using an empty host, so
+put a machine on a new one if you want it filled.
+
 ### Drain a host
 Set a host's `Drain`, and leave its capacity as it is. It takes nothing, and the plan moves its machines
 off, idle ones too, even if nothing is overloaded. The plan's `Drained` lists the marked hosts that are

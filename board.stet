@@ -198,6 +198,13 @@ pub fn Board.set_closed(edit self, host: Int, is_closed: Bool) {
   @hosts[host].is_closed = is_closed
 }
 
+pub fn Board.open_all(edit self) {
+  claim @fleet == old @fleet and @start == old @start and @moves == old @moves
+  claim @is_all_open()
+
+  for edit state in @hosts { state.is_closed = false }
+}
+
 pub fn Board.move(edit self, machine: Int, to: Int) {
   proved require may_go(@fleet, @placement, machine, to)
   claim @is_set_up_like(old self)

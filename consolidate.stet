@@ -16,6 +16,82 @@ pub fn empty_hosts(edit board: Board, budget: Int, depth: Int) {
 
   spec fleet = board.fleet
   spec placement = board.placement
+  candidates = list_candidates(edit board)
+  for at, host in candidates {
+    invariant if board.moves.size == old board.moves.size and board.moves.size < budget {
+      (every each in placement { board.is_open(each) })
+        and every done in candidates[..at] { takes_more_than_a_move(fleet, placement, done) }
+    }
+
+    invariant every each in 0..board.hosts.size {
+      if board.is_open(each) { (old board.placement).has(each) }
+    }
+
+    reach = Reach.of(board, :emptying, budget, depth) else break
+    dead_ends = board.dead_ends
+    if not try_to_empty(edit board, host, reach) and depth > 0 {
+      board.stamina.waste(:emptying, board.dead_ends - dead_ends)
+    }
+  }
+
+  prove if depth == 0 and board.moves.size == old board.moves.size and board.moves.size < budget {
+    (every host in placement { takes_more_than_a_move(fleet, placement, host) })
+      and no_move_frees_a_host(fleet, placement)
+  }
+
+  board.open_all()
+}
+
+// Tries the smallest hosts first, and only sends their machines to larger ones.
+pub fn fill_larger_hosts(edit board: Board, budget: Int) {
+  proved require board.is_all_open()
+  claim board.extends(old board, budget) and board.is_all_open()
+  claim consolidates(old board, board)
+
+  var candidates = list_candidates(edit board)
+  candidates.sort_by(host => size_of(board, host))
+  var larger = hosts_in_use(board).sorted_by(host => -size_of(board, host))
+  for host in candidates {
+    invariant every each in 0..board.hosts.size {
+      if board.is_open(each) { (old board.placement).has(each) }
+    }
+
+    while larger.last() is some(other) and size_of(board, other) <= size_of(board, host) {
+      board.set_closed(other, true)
+      _ = larger.pop()
+    }
+
+    if larger.is_empty() { break }
+    reach = Reach.of(board, :emptying, budget, depth: 0) else break
+    if not try_to_empty(edit board, host, reach) { board.set_closed(host, true) }
+  }
+
+  board.open_all()
+}
+
+pub fn has_mixed_sizes(board: Board) -> Bool {
+  sizes = hosts_in_use(board).map(host => size_of(board, host))
+  sizes.any(size => size != sizes[0])
+}
+
+fn size_of(board: Board, host: Int) -> F64 {
+  board.weigh(board.fleet.hosts[host].cpu, board.fleet.hosts[host].memory)
+}
+
+fn hosts_in_use(board: Board) -> List<Int> { Set.of(board.placement).keys() }
+
+// Closes the empty hosts, and returns those that may be emptied, with the fewest machines first.
+fn list_candidates(edit board: Board) -> List<Int> {
+  proved require board.is_all_open()
+  claim board.extends(old board, 0) and board.moves == old board.moves
+  claim every host in 0..board.hosts.size { board.is_open(host) == board.placement.has(host) }
+  claim every host in result { holds_no_pinned(board, host) and board.placement.has(host) }
+  claim every host in board.placement {
+    takes_more_than_a_move(board.fleet, board.placement, host) or result.has(host)
+  }
+
+  spec fleet = board.fleet
+  spec placement = board.placement
   var candidates = List<Int>()
   for host in 0..board.hosts.size {
     invariant every candidate in candidates {
@@ -41,36 +117,7 @@ pub fn empty_hosts(edit board: Board, budget: Int, depth: Int) {
     (residents.size, residents.sum(machine => board.bulk(machine)))
   })
 
-  for at, host in candidates {
-    invariant if board.moves.size == old board.moves.size and board.moves.size < budget {
-      (every each in placement { board.is_open(each) })
-        and every done in candidates[..at] { takes_more_than_a_move(fleet, placement, done) }
-    }
-
-    invariant every each in 0..board.hosts.size {
-      if board.is_open(each) { (old board.placement).has(each) }
-    }
-
-    reach = Reach.of(board, :emptying, budget, depth) else break
-    dead_ends = board.dead_ends
-    if not try_to_empty(edit board, host, reach) and depth > 0 {
-      board.stamina.waste(:emptying, board.dead_ends - dead_ends)
-    }
-  }
-
-  prove if depth == 0 and board.moves.size == old board.moves.size and board.moves.size < budget {
-    (every host in placement { takes_more_than_a_move(fleet, placement, host) })
-      and no_move_frees_a_host(fleet, placement)
-  }
-
-  spec moves = board.moves
-
-  for host in 0..board.hosts.size {
-    invariant board.moves == moves
-    invariant board.extends(old board, budget) and every done in 0..host { board.is_open(done) }
-
-    board.set_closed(host, false)
-  }
+  candidates
 }
 
 // No new move goes to a host that was empty, and there are none unless they free a host.

@@ -91,7 +91,7 @@ fn search(edit board: Board, budget: Int, goal: Goal) -> Int {
   (dead_ends, after_relief) = (board.dead_ends - before, board.stamina)
   evacuate(edit board, budget)
   after_draining = board.stamina
-  if goal is :consolidate { gather(edit board, budget) }
+  if goal is :consolidate { gather_best(edit board, budget) }
 
   // A stage runs those before it again, which mustn't leave them less for their retries.
   board.stamina.restore(:relief, after_relief)
@@ -136,9 +136,33 @@ fn evacuate(edit board: Board, budget: Int) {
   }
 }
 
+// Which hosts consolidation tries to empty first.
+type Order = fewest_machines | smallest_hosts
+
+// A large host with few machines is quick to empty, but filling it may free more. So where the
+// hosts differ in size, both orders are tried.
+fn gather_best(edit board: Board, budget: Int) {
+  proved require board.is_all_open(),
+    is_finished(board, budget),
+    respects_calm(board.fleet, board.start, board.moves, :consolidate)
+  claim board.is_set_up_like(old board) and is_finished(board, budget)
+  claim is_gathered(board.fleet, board.start, board.moves, budget)
+  claim respects_calm(board.fleet, board.start, board.moves, :consolidate)
+
+  if not consolidate.has_mixed_sizes(board) {
+    gather(edit board, budget, :fewest_machines)
+    return
+  }
+
+  var filled = copy board
+  gather(edit board, budget, :fewest_machines)
+  gather(edit filled, budget, :smallest_hosts)
+  if score(filled, :consolidate).beats(score(board, :consolidate)) { board = filled }
+}
+
 // Empties hosts, each of which may give an overload or a drain the room that it lacked. This ends,
 // since emptying a host adds neither to the total overload nor to a draining host.
-fn gather(edit board: Board, budget: Int) {
+fn gather(edit board: Board, budget: Int, order: Order) {
   proved require board.is_all_open(),
     is_finished(board, budget),
     respects_calm(board.fleet, board.start, board.moves, :consolidate)
@@ -150,7 +174,8 @@ fn gather(edit board: Board, budget: Int) {
     invariant respects_calm(board.fleet, board.start, board.moves, :consolidate)
 
     before = board.moves.size
-    consolidate.empty_hosts(edit board, budget, depth: 0)
+    if order is :smallest_hosts { consolidate.fill_larger_hosts(edit board, budget) }
+    if board.moves.size == before { consolidate.empty_hosts(edit board, budget, depth: 0) }
     if board.moves.size == before { consolidate.empty_hosts(edit board, budget, depth: 1) }
     if board.moves.size == before { return }
     prove respects_calm(board.fleet, board.start, board.moves, :consolidate)
