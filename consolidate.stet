@@ -4,9 +4,10 @@ import ./board { Board }
 import ./evict { Reach }
 import ./fleet { Fleet }
 import ./plan { frees_a_host, is_alone, is_pinned, may_go, no_move_frees_a_host }
+import ./stamina { Task }
 
 // Tries the hosts with the fewest machines first. Each is emptied wholly or left as it is.
-pub fn empty_hosts(edit board: Board, budget: Int, depth: Int) {
+pub fn empty_hosts(edit board: Board, task: Task, budget: Int, depth: Int) {
   proved require board.is_all_open()
   claim board.extends(old board, budget) and board.is_all_open()
   claim consolidates(old board, board)
@@ -27,10 +28,10 @@ pub fn empty_hosts(edit board: Board, budget: Int, depth: Int) {
       if board.is_open(each) { (old board.placement).has(each) }
     }
 
-    reach = Reach.of(board, :emptying, budget, depth) else break
+    reach = Reach.of(board, task, budget, depth) else break
     dead_ends = board.dead_ends
     if not try_to_empty(edit board, host, reach) and depth > 0 {
-      board.stamina.waste(:emptying, board.dead_ends - dead_ends)
+      board.stamina.waste(task, board.dead_ends - dead_ends)
     }
   }
 
@@ -62,7 +63,7 @@ pub fn fill_larger_hosts(edit board: Board, budget: Int) {
     }
 
     if larger.is_empty() { break }
-    reach = Reach.of(board, :emptying, budget, depth: 0) else break
+    reach = Reach.of(board, :filling, budget, depth: 0) else break
     if not try_to_empty(edit board, host, reach) { board.set_closed(host, true) }
   }
 

@@ -10,7 +10,7 @@ import ./plan {
   no_move_frees_a_host, no_move_helps, only_consolidates,
 }
 import ./relief
-import ./stamina { stage_allowance }
+import ./stamina { Task, stage_allowance }
 
 // An early move can take the room that a later one needs, so a small fleet is searched several
 // times with other preferences. The retries together read about this many hours of machines and
@@ -137,7 +137,10 @@ fn evacuate(edit board: Board, budget: Int) {
 }
 
 // Which hosts consolidation tries to empty first.
-type Order = fewest_machines | smallest_hosts
+table Order       | task: Task {
+  fewest_machines | :emptying
+  smallest_hosts  | :filling
+}
 
 // A large host with few machines is quick to empty, but filling it may free more. So where the
 // hosts differ in size, both orders are tried.
@@ -156,7 +159,11 @@ fn gather_best(edit board: Board, budget: Int) {
 
   var filled = copy board
   gather(edit board, budget, :fewest_machines)
+
+  // Both draw on one allowance, or every retry would pay for the loser again.
+  filled.stamina = board.stamina
   gather(edit filled, budget, :smallest_hosts)
+  board.stamina = filled.stamina
   if score(filled, :consolidate).beats(score(board, :consolidate)) { board = filled }
 }
 
@@ -175,8 +182,14 @@ fn gather(edit board: Board, budget: Int, order: Order) {
 
     before = board.moves.size
     if order is :smallest_hosts { consolidate.fill_larger_hosts(edit board, budget) }
-    if board.moves.size == before { consolidate.empty_hosts(edit board, budget, depth: 0) }
-    if board.moves.size == before { consolidate.empty_hosts(edit board, budget, depth: 1) }
+    if board.moves.size == before {
+      consolidate.empty_hosts(edit board, order.task, budget, depth: 0)
+    }
+
+    if board.moves.size == before {
+      consolidate.empty_hosts(edit board, order.task, budget, depth: 1)
+    }
+
     if board.moves.size == before { return }
     prove respects_calm(board.fleet, board.start, board.moves, :consolidate)
     board.take_shortcuts()

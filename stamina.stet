@@ -20,6 +20,7 @@ pub table Task  | stage: Stage {
   partial_drain | :draining
   deep_drain    | :draining
   emptying      | :consolidation
+  filling       | :consolidation
 }
 
 pub type Stamina { wasted_by_task: List<Int> }
