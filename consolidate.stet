@@ -19,6 +19,7 @@ pub fn empty_hosts(edit board: Board, task: Task, budget: Int, depth: Int) {
   spec placement = board.placement
   candidates = list_candidates(edit board)
   for at, host in candidates {
+    invariant board.extends(old board, budget)
     invariant if board.moves.size == old board.moves.size and board.moves.size < budget {
       (every each in placement { board.is_open(each) })
         and every done in candidates[..at] { takes_more_than_a_move(fleet, placement, done) }

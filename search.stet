@@ -41,6 +41,7 @@ pub fn propose(fleet: Fleet, placement: [Int], budget: Int, goal: Goal = :reliev
   size = (fleet.machines.size + fleet.hosts.size) * max(fleet.hours(), min_charged_hours)
   for _ in 0..min(retry_allowance / size, max_retries) {
     invariant is_workable(fleet, placement, best) and best.size <= budget
+    invariant board.fleet == fleet and board.start == placement and board.is_all_open()
 
     // Only relief decides this, so that asking for more never costs it a retry.
     if relief_dead_ends >= stage_allowance { break }
