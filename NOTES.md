@@ -87,11 +87,16 @@ None.
 ## Known limits, which the owner has accepted
 - A call has no deadline and can't be canceled, and some fleets take minutes (README.md, Speed).
 - To make room, the search looks at the 12 likeliest hosts for each machine, and displaces machines two
-  deep. A host that turns out to be full of stuck machines gives its place to another.
+  deep. A host that turns out to be full of stuck machines gives its place to another. But where room has
+  to be made two deep, only those that the plan itself has filled do, and ten others can hide a cure.
 - Relief, draining and consolidation each stop making room once they've wasted some 300,000 dead ends in a
-  call. Work that's kept isn't counted.
-- Draining shares those limits. It also stops making room for a host's machines once that has failed for
-  100 of them. So a drain that's left unfinished may have been possible.
+  call. Work that's kept isn't counted, and neither is another stage's.
+- So hopeless hosts can still hide work of their own stage. Some 300 hopeless overloads can hide a cure of
+  five moves, and between 1,000 and 2,000 one of two moves. Some 400 marked hosts that can't be emptied can
+  hide a drain that needs room made, and some 50 one that can only be partly done.
+- Draining also stops making room for a host's machines once that has failed for 100 of them. So a drain
+  that's left unfinished may have been possible.
+- Consolidation may not find the fewest hosts (README.md, Consolidate).
 - A later move can make an earlier one needless, and the earlier one stays in the list. On small crowded
   fleets that's about one move in 1,600.
 - Rarely, a move that lessens an overload spoils a cure of two moves, or a budget that's just enough

@@ -144,12 +144,14 @@ The proofs are about calls that return, and stop at the Stet library's edge. The
   exhaustive search can clear, it clears 896, and 880 by the fewest moves possible.
 - **That consolidation** leaves no host that one other could take over whole, given the budget. Also that
   it takes a machine from a host that stays in use only to make room for another, and never leaves more
-  hosts overloaded than a plan without it.
+  hosts overloaded than a plan without it. And that it fills large hosts where that frees more.
 - **That a drain is a good one:** that the budget goes to overloads before it and to consolidation after
   it, that the quickest hosts come first, and that room is made. Of 692 fleets of eight machines in which
   an exhaustive search can drain a host, it drains one in 668, even with a budget of just the fewest
-  moves. So a marked host that isn't in `Drained` may have been possible to empty. A large fleet in which
-  room has to be made for many machines can do far worse, and may get no moves at all (REVIEWS.md).
+  moves. So a marked host that isn't in `Drained` may have been possible to empty.
+- **That size alone doesn't starve a plan.** Fleets that are built from a known best plan get it, at drawn
+  sizes and numberings, with up to 500 hosts that need room made, or 3,000 hopeless overloads beside a drain.
+  NOTES.md's known limits say what can still hide a cure or a drain.
 - **That waves are found, and are good ones:** that they pass their check, that no move could be in an
   earlier wave, that the first move is favored, and that a wave's moves keep their order, as all do with
   `AtOnce` 1. They're compared with a plain model, on drawn plans and on random lists of moves. Of two
@@ -170,8 +172,8 @@ all processors in use in the busiest hour. A call can't be canceled.
 | 100,000 | 5,000 | 24 | 90% | 2,200 hosts cleared by 3,336 moves | 0.3 s |
 | 100,000 | 5,000 | 168 | 85% | 1,794 hosts cleared by 2,618 moves | 0.8 s |
 | 100,000 | 5,000 | 24 | 60% | consolidated onto 3,220 hosts | 3 s |
-| 100,000 | 5,000 | 24 | 90% | cleared, and consolidated onto 4,627 hosts | 5 s |
-| 100,000 | 5,000 | 24 | 110% | 2,174 of 4,094 hosts cleared | 10 s |
+| 100,000 | 5,000 | 24 | 90% | cleared, and consolidated onto 4,613 hosts | 4 s |
+| 100,000 | 5,000 | 24 | 110% | 2,298 of 4,094 hosts cleared | 10 s |
 | 100,000 | 5,000 | 24 | 60% | 1,667 hosts marked, and all 609 with no pinned machine drained | 2 s |
 | 1,000,000 | 50,000 | 24 | 90% | 22,409 hosts cleared by 33,730 moves | 31 s |
 
@@ -181,9 +183,12 @@ the moves. They may add more where thousands of swaps go by way of one spare hos
 5,000 swaps with 168 hours.
 
 Each machine that's tried is compared with every host, so the time grows with both counts. Consolidating
-100,000 machines from 25,000 hosts takes 50 s. The slowest fleet that's known is a chain, in which each
+100,000 machines from 25,000 hosts takes about a minute. The slowest fleet that's known is a chain, in which each
 host can only be cleared once the next has been. That time grows with the cube of its length, and 4,000
 hosts take a minute.
+
+Relief, draining and consolidation each have their own bound on effort, so on a crowded fleet their times
+add up. The sixth row takes about twice as long with a tenth of its hosts marked and consolidation too.
 
 ## Where things are
 | Files | Job |
@@ -199,4 +204,5 @@ hosts take a minute.
 | waves.stet, queue.stet | Which moves go in which wave |
 | proofs/ | Lemmas for board.stet, shortcuts.stet and wave_check.stet, and proofs that `stet prove` saved |
 | hosts/go | The Go package, its tests and the demo |
+| slow/sizes.sh | The Go tests of large fleets at many more sizes, which the gate doesn't run |
 | hosts/buggy.stet | A library that panics, for test/buggy.sh |
