@@ -96,10 +96,6 @@ fn list_candidates(edit board: Board) -> List<Int> {
   spec placement = board.placement
   var candidates = List<Int>()
   for host in 0..board.hosts.size {
-    invariant every candidate in candidates {
-      holds_no_pinned(board, candidate) and board.placement.has(candidate)
-    }
-
     invariant every each in placement { board.is_open(each) }
     invariant every done in 0..host {
       takes_more_than_a_move(fleet, placement, done) or candidates.has(done)

@@ -142,8 +142,6 @@ fn displace_others(edit board: Board, machine: Int, reach: Reach) -> Bool {
 
     var has_found_jam = false
     for host in board.nearest_hosts(machine, breadth, reach.depth) {
-      invariant board.is_set_up_like(old board) and board.moves == old board.moves
-
       (before, was_jammed) = (board.dead_ends, board.is_jammed(host, machine, reach.depth))
       if make_room(edit board, host, machine, inner) {
         board.move(machine, host)
