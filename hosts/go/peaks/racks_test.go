@@ -87,7 +87,7 @@ func (s site) expect(t *testing.T, budget int, want outcome) peaks.Plan {
 	return plan
 }
 
-func TestDrainsMoreThanADozenHosts(t *testing.T) {
+func TestRacks_DrainsMoreThanADozenHosts(t *testing.T) {
 	s := siteOf(
 		rack{hosts: 50, capacity: 64, machines: times(4, 16), marked: true},
 		rack{hosts: 50, capacity: 64, machines: times(16, 4)},
@@ -106,7 +106,7 @@ func manyOverloads(n int) site {
 	)
 }
 
-func TestClearsManyHostsThatNeedRoomMade(t *testing.T) {
+func TestRacks_ClearsManyHostsThatNeedRoomMade(t *testing.T) {
 	s := manyOverloads(500)
 	s.expect(t, 5, outcome{moves: 5, overloaded: 499})
 	s.expect(t, 2_500, outcome{moves: 2_500})
@@ -123,7 +123,7 @@ func largeDrain(n int) site {
 	)
 }
 
-func TestDrainsManyHostsThatNeedRoomMade(t *testing.T) {
+func TestRacks_DrainsManyHostsThatNeedRoomMade(t *testing.T) {
 	s := largeDrain(100)
 	s.expect(t, 5, outcome{moves: 5, left: 1_999})
 	s.expect(t, 100, outcome{moves: 100, drained: 1, left: 1_980})
@@ -139,7 +139,7 @@ func amongHopeless(n int, racks ...rack) site {
 	}, racks...)...)
 }
 
-func TestDrainsAmongHopelessHosts(t *testing.T) {
+func TestRacks_DrainsAmongHopelessHosts(t *testing.T) {
 	for _, n := range []int{100, 300, 3_000} {
 		s := amongHopeless(n,
 			rack{hosts: 1, capacity: 10, machines: []int{8}, marked: true},
@@ -163,14 +163,14 @@ func (s site) expectConsolidated(t *testing.T, most int) {
 	}
 }
 
-func TestFillsManyLargeHosts(t *testing.T) {
+func TestRacks_FillsManyLargeHosts(t *testing.T) {
 	siteOf(
 		rack{hosts: 500, capacity: 100, machines: []int{1}},
 		rack{hosts: 5_000, capacity: 10, machines: []int{4, 5}},
 	).expectConsolidated(t, 500)
 }
 
-func TestFillsNewHostsInARealFleet(t *testing.T) {
+func TestRacks_FillsNewHostsInARealFleet(t *testing.T) {
 	fleet, placement := sample.New(sample.Shape{Machines: 2_000, Hosts: 100, Hours: 24, Fill: 0.7, Seed: 1})
 	fleet.Apart = nil
 	for machine := range placement {
