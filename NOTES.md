@@ -91,7 +91,8 @@ None.
   to be made two deep, only those that the plan itself has filled do, and ten others can hide a cure.
 - Relief, draining and consolidation each stop making room once they've wasted some 300,000 dead ends in a
   call. Work that's kept isn't counted, and neither is another stage's.
-- So hopeless hosts can still hide work of their own stage. Some 300 hopeless overloads can hide a cure of
+- Once putting the quickest hosts first has used that up, those that need room made are taken as they come.
+- Hopeless hosts can still hide work of their own stage. Some 300 hopeless overloads can hide a cure of
   five moves, and between 1,000 and 2,000 one of two moves. Some 400 marked hosts that can't be emptied can
   hide a drain that needs room made, and some 50 one that can only be partly done.
 - Draining also stops making room for a host's machines once that has failed for 100 of them. So a drain
