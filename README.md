@@ -51,8 +51,6 @@ fmt.Printf("%+v %v\n", plan, placement)
 - Amounts are `uint32` in units of your choice, such as millicores and MiB. Profiles may cover any
   number of hours, as long as all cover the same.
 - `Budget: 0` only reports. `Consolidate: true` spends what's left of the budget on emptying hosts.
-- On a large crowded fleet, a second call may gain more although the first had budget left. If work
-  remains, call again until a plan has no moves.
 - A malformed request gives `ErrInvalid`. If the library runs out of memory or meets a bug, you get
   `ErrStopped`. Either way the placement is left as it was. The library sets no limit of its own on
   memory, so if Go runs out first, or the system kills the process for using too much, that ends it as usual.
@@ -62,10 +60,7 @@ Consolidation empties the hosts with the fewest machines first. If the hosts in 
 tries starting with the smallest, and sending their machines only to larger ones. It keeps the better plan.
 So a lightly used large host is filled instead of emptied where that frees more hosts within the budget.
 
-That may not give the fewest hosts. The choice is made once for the whole fleet, so a tight budget might do
-better by filling some large hosts and emptying others. A host's size is its share of the fleet's processors
-plus its share of the memory, even if only one is scarce. And consolidation never starts using an empty host, so
-put a machine on a new one if you want it filled.
+Consolidation never starts using an empty host, so put a machine on a new one if you want it filled.
 
 ### Drain a host
 Set a host's `Drain`, and leave its capacity as it is. It takes nothing, and the plan moves its machines
@@ -96,8 +91,7 @@ wave, since it may need the room that the failed move was to leave.
 - Waves change only the order of the moves. `Moves` is then the waves joined in order.
 - A migrating machine counts in full on both hosts, so the room that it leaves is free from the next wave.
 - No move waits idly, so one may overtake another. Where moves compete for a place, the one that's first
-  without waves is favored, so relief comes before draining and consolidation. The waves may not be the
-  fewest possible.
+  without waves is favored, so relief comes before draining and consolidation.
 
 ## What's proved, and what's tested
 These are proved of every plan that the Stet library returns. What's said of a move or a wave holds as
@@ -140,7 +134,7 @@ The proofs are about calls that return, and stop at the Stet library's edge. The
 - **That the plan is a good one:** that its moves gain anything where there's an overload or a host to
   drain. Also that it clears what takes several moves to clear, uses few moves, empties many hosts, and
   follows the preferences in NOTES.md. The search is a heuristic, so an overload in the report may have
-  been avoidable, on rare occasions by just two moves. Of 940 crowded fleets of eight machines that an
+  been avoidable. Of 940 crowded fleets of eight machines that an
   exhaustive search can clear, it clears 896, and 880 by the fewest moves possible.
 - **That consolidation** leaves no host that one other could take over whole, given the budget. Also that
   it takes a machine from a host that stays in use only to make room for another, and never leaves more
@@ -151,11 +145,11 @@ The proofs are about calls that return, and stop at the Stet library's edge. The
   moves. So a marked host that isn't in `Drained` may have been possible to empty.
 - **That size alone doesn't starve a plan.** Fleets that are built from a known best plan get it, at drawn
   sizes and numberings, with up to 500 hosts that need room made, or 3,000 hopeless overloads beside a drain.
-  NOTES.md's known limits say what can still hide a cure or a drain.
+  The known limits say what can still hide a cure or a drain.
 - **That waves are found, and are good ones:** that they pass their check, that no move could be in an
   earlier wave, that the first move is favored, and that a wave's moves keep their order, as all do with
   `AtOnce` 1. They're compared with a plain model, on drawn plans and on random lists of moves. Of two
-  moves to the same host, the later one may rarely get the room (NOTES.md), so only fixed cases test that.
+  moves to the same host, the later one may rarely get the room (see the known limits), so only fixed cases test that.
 - **The Go package,** which converts the arguments and the result. Its tests carry out plans for up to
   100,000 machines, and for loads past 2^32. They check the moves, the waves and both reports with their
   own sums, and that callers at the same time get the same plan.
@@ -164,7 +158,7 @@ The proofs are about calls that return, and stop at the Stet library's edge. The
 
 ## Speed
 These are the demo's fleets, with an unlimited budget, on one core of a server. Fill is the share of
-all processors in use in the busiest hour. A call can't be canceled.
+all processors in use in the busiest hour.
 
 | Machines | Hosts | Hours | Fill | Result | Time |
 |-:|-:|-:|-:|-|-:|
@@ -179,8 +173,7 @@ all processors in use in the busiest hour. A call can't be canceled.
 
 Waves add about 0.1 s to the 35,622 moves of the fourth row, which take 16 waves with `PerHost` 2. With
 168 hours they add about half a second. Tests hold them to two seconds on plans where a few hosts have all
-the moves. They may add more where thousands of swaps go by way of one spare host: about four seconds for
-5,000 swaps with 168 hours.
+the moves.
 
 Each machine that's tried is compared with every host, so the time grows with both counts. Consolidating
 100,000 machines from 25,000 hosts takes about a minute. The slowest fleet that's known is a chain, in which each
@@ -189,6 +182,49 @@ hosts take a minute.
 
 Relief, draining and consolidation each have their own bound on effort, so on a crowded fleet their times
 add up. The sixth row takes about twice as long with a tenth of its hosts marked and consolidation too.
+
+## Known limits
+None of these makes a plan unsafe. They say where it may do less than was possible, or take long.
+
+**The plan may not be the best one.**
+- On a large crowded fleet, a second call may gain more although the first had budget left. If work
+  remains, call again until a plan has no moves.
+- Rarely, a move that lessens an overload rules out two moves that would have ended it, or a budget that's
+  just enough drains fewer hosts than it could.
+- A later move can make an earlier one needless, and the earlier one stays in the list. On small crowded
+  fleets that's about one move in 1,600.
+- Consolidation may not find the fewest hosts. It chooses between its two orders once for the whole fleet,
+  so a tight budget might do better by filling some large hosts and emptying others. A host's size is its
+  share of the fleet's processors plus its share of the memory, even if only one of them is scarce.
+
+**The search only tries so hard to make room.** It counts its effort in *dead ends*, such as a machine that
+fits nowhere, or a host on which no room could be made for it.
+- To make room for a machine, it looks at the 12 likeliest hosts, and goes *two deep*: a machine that makes
+  way may displace others in its turn, but those have to fit somewhere as things stand. A host that turns
+  out to be full of machines that can't leave gives its place among the 12 to another. But where room has
+  to be made two deep, only the hosts that the plan itself has filled do that, and ten others can keep the
+  search from finding one that would work.
+- Relief, draining and consolidation each stop making room once they've wasted some 300,000 dead ends in a
+  call. Work that's kept isn't counted, and neither is the waste of the other two. If putting the quickest
+  hosts first uses that up, the hosts that need room made are then taken as they come.
+- So overloads that no move can lessen may use up the effort that another overload needed. With some 300
+  such hosts, the search can miss one that five moves would clear, and with between 1,000 and 2,000, one
+  that two moves would.
+- In the same way, some 400 marked hosts that can't be emptied can make it miss a drain that needs room
+  made. Some 50 are enough if that drain can only be partly done.
+- Draining also stops making room for a host's machines once that has failed for 100 of them. So a drain
+  that's left unfinished may have been possible.
+
+**The waves may not be the best ones.**
+- They may not be the fewest possible.
+- Of two moves to one host, the later may get the room in a wave, if the first was held back for a still
+  earlier move. That's about one plan in tens of thousands on small crowded fleets. Every other rule for
+  waves still holds there.
+
+**A call may be slow.**
+- It has no deadline and can't be canceled, and some fleets take minutes (see [Speed](#speed)).
+- Waves may add more than two seconds where thousands of swaps go by way of one spare host: about four
+  seconds for 5,000 swaps with 168 hours.
 
 ## Where things are
 | Files | Job |

@@ -34,7 +34,7 @@ fn idle_move(fleet: Fleet, start: [Int], waves: [Wave], limits: Limits) -> Move?
 }
 
 // Two moves that could trade waves, so that the one that's listed first goes first. Two that go to
-// the same host are left out, since room there may have been kept for a third (see NOTES.md).
+// the same host are left out, since room there may have been kept for a third (see README.md).
 fn unfair_pair(
   fleet: Fleet,
   start: [Int],
