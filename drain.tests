@@ -1,25 +1,10 @@
-import ./drain_model { draining_move, quickest_drain, with_marks }
+import ./audit { expect_sound_plan, plan_for }
+import ./drain_model { quickest_drain, with_marks }
 import ./model
 import ./peaks { rebalance }
 import ./plan { Goal, Limits, Overload, Plan }
 import ./samples { hosts_of, move, pinned, using }
 import ./wave_model
-
-// Plans, and checks the moves and both reports against the model.
-fn plan_for(
-  fleet: Fleet,
-  start: [Int],
-  budget: Int = 9,
-  goal: Goal = :relieve,
-  limits: Limits = Limits {},
-) -> Plan {
-  var end = copy start
-  plan = rebalance(fleet, edit end, budget, goal, limits)
-  expect plan.moves.size <= budget and end == model.carried_out(fleet, start, plan.moves)
-  expect plan.overloads == model.overloads_of(fleet, end)
-  expect plan.drained == model.drained_hosts(fleet, end)
-  plan
-}
 
 test "a draining host takes nothing, and is listed though it was empty already" {
   fleet = Fleet { machines: [using([7]), using([6])], hosts: hosts_of([10, 10], draining: [1]) }
@@ -141,29 +126,13 @@ test "a drain that can't finish starts with the machines that need no room made"
   expect plan_for(fleet, [0, 0, 0, 1], 2).moves == [move(1, 0, 1), move(2, 0, 1)]
 }
 
-fn expect_sound_drain(fleet: Fleet, start: [Int], budget: Int, goal: Goal) {
-  plan = plan_for(fleet, start, budget, goal)
-  end = model.carried_out(fleet, start, plan.moves)
-
-  // Moves are only made for a gain.
-  has_progress = plan.moves.any(step => fleet.hosts[step.from].is_draining)
-  is_eased = plan.overloads != model.overloads_of(fleet, start)
-  is_freed = goal is :consolidate and Set.of(end).size < Set.of(start).size
-  expect plan.moves.is_empty() or has_progress or is_eased or is_freed
-
-  // The search doesn't stop while one more move would help an overload or a drain.
-  if plan.moves.size < budget {
-    expect model.helpful_move(fleet, end) is none and draining_move(fleet, end) is none
-  }
-}
-
 test "drains of crowded fleets keep every rule" {
   set_time_limit(120s)
   goal = each(Goal.all)
   for seed in 0..600 {
     (fleet, start) = model.random_fleet(u64(seed), 1 + seed % 14, 2 + seed % 5)
     budget = if seed % 3 == 0 { seed % 4 } else { Int.max_value() }
-    expect_sound_drain(with_marks(fleet, u64(seed)), start, budget, goal)
+    expect_sound_plan(with_marks(fleet, u64(seed)), start, budget, goal)
   }
 }
 
@@ -175,7 +144,7 @@ test "the drain of any varied fleet keeps every rule" (
 ) {
   set_time_limit(120s)
   (fleet, start) = model.varied_fleet(seed, 10 + fill % 70)
-  expect_sound_drain(with_marks(fleet, seed), start, budget, goal)
+  expect_sound_plan(with_marks(fleet, seed), start, budget, goal)
 }
 
 test "a drain's moves go in waves like any others" {

@@ -79,6 +79,19 @@ pub fn neighbors(fleet: Fleet, placement: [Int]) -> List<List<Int>> {
   found
 }
 
+// The allowed ones among some random moves. They wait for each other far more than a plan's do.
+pub fn random_walk(fleet: Fleet, start: [Int], tries: Int, edit rng: random.Rng) -> List<Move> {
+  var placement = copy start, walk = List<Move>()
+  for _ in 0..tries {
+    machine = rng.below(start.size)
+    move = Move { machine, from: placement[machine], to: rng.below(fleet.hosts.size) }
+    placement = moved(fleet, placement, move) else continue
+    walk.push(move)
+  }
+
+  walk
+}
+
 // An allowed move that would lessen an overload, if there is one.
 pub fn helpful_move(fleet: Fleet, placement: [Int]) -> Move? {
   by_host = List.filled_by(fleet.hosts.size, host => overloads_on(fleet, placement, host))

@@ -1,3 +1,4 @@
+import ./audit { expect_sound_plan, plan_for }
 import ./fleet { Host, Machine }
 import ./model
 import ./plan { Move, Overload }
@@ -22,22 +23,6 @@ test "a refused call leaves the placement alone" {
   expect rebalance(fleet, edit placement, -1) fails :negative_budget
   expect rebalance(Fleet { ..fleet, apart: [[2]] }, edit placement, 1) fails :unknown_machine(0)
   expect placement == [0, 0]
-}
-
-// Plans, and then checks the plan against the model.
-fn expect_sound_plan(fleet: Fleet, start: [Int], budget: Int, goal: Goal) {
-  var placement = copy start
-  plan = rebalance(fleet, edit placement, budget, goal)
-  expect plan.moves.size <= budget and placement == model.carried_out(fleet, start, plan.moves)
-  expect plan.overloads == model.overloads_of(fleet, placement)
-
-  // Moves are only made for a gain, which is less overload or else a host that's freed.
-  is_eased = plan.overloads != model.overloads_of(fleet, start)
-  is_freed = goal is :consolidate and Set.of(placement).size < Set.of(start).size
-  expect plan.moves.is_empty() or is_eased or is_freed
-
-  // The search doesn't stop while one more move would help.
-  if plan.moves.size < budget { expect model.helpful_move(fleet, placement) is none }
 }
 
 test "plans for crowded fleets keep every rule" {
@@ -94,8 +79,7 @@ test "small fleets are mostly cleared if they can be, and by the fewest moves" {
     (fleet, start) = model.random_fleet(u64(seed), 8, 4)
     fewest = model.fewest_moves(fleet, start) else continue
     if fewest == 0 { continue }
-    var placement = copy start
-    plan = rebalance(fleet, edit placement, 99)
+    plan = plan_for(fleet, start, 99)
     solvable += 1
     if plan.overloads.is_empty() { solved += 1 }
     if plan.overloads.is_empty() and plan.moves.size == fewest { shortest += 1 }
@@ -109,16 +93,13 @@ test "small fleets are mostly cleared if they can be, and by the fewest moves" {
 
 // The cases that the owner gave for waves. Each has a budget of 9, and leaves no overload.
 fn waves_for(fleet: Fleet, start: [Int], limits: Limits, goal: Goal = :relieve) -> List<Wave> {
-  var placement = copy start
-  plan = rebalance(fleet, edit placement, 9, goal, limits)
-  expect plan.overloads.is_empty() and placement == model.carried_out(fleet, start, plan.moves)
-  expect plan.waves.flat_map(wave => wave) == plan.moves
+  plan = plan_for(fleet, start, 9, goal, limits)
+  expect plan.overloads.is_empty() and plan.waves.flat_map(wave => wave) == plan.moves
   plan.waves
 }
 
 fn moves_for(fleet: Fleet, start: [Int]) -> List<Move> {
-  var placement = copy start
-  plan = rebalance(fleet, edit placement, 9)
+  plan = plan_for(fleet, start, 9)
   expect plan.overloads.is_empty() and plan.waves.is_empty()
   plan.moves
 }
@@ -220,12 +201,11 @@ test "limits that make no sense are refused" {
 
 // Plans with waves and without, and checks that only the order differs.
 fn expect_sound_waves(fleet: Fleet, start: [Int], budget: Int, goal: Goal, limits: Limits) {
-  var plain_end = copy start, end = copy start
-  plain = rebalance(fleet, edit plain_end, budget, goal)
-  plan = rebalance(fleet, edit end, budget, goal, limits)
-  expect end == plain_end and plan.overloads == plain.overloads
+  plain = plan_for(fleet, start, budget, goal)
+  plan = plan_for(fleet, start, budget, goal, limits)
+  expect model.carried_out(fleet, start, plan.moves) == model.carried_out(fleet, start, plain.moves)
+  expect plan.overloads == plain.overloads
   expect plan.moves == plan.waves.flat_map(wave => wave)
-  expect end == model.carried_out(fleet, start, plan.moves)
   wave_model.expect_good(fleet, start, plain.moves, plan.waves, limits)
 }
 

@@ -25,21 +25,10 @@ test "a needless round trip is dropped, but a swap keeps its stop" {
 }
 
 test "a random walk is still workable once it's shortened, and ends in the same place" {
-  for seed in 0..2_000 {
-    (fleet, start) = model.random_fleet(u64(seed), 7, 4)
-    var rng = random.new(u64(seed + 1)), end = copy start, walk = List<Move>()
-    for _ in 0..40 {
-      machine = rng.below(7)
-      step = move(machine, end[machine], rng.below(4))
-      end = model.moved(fleet, end, step) else continue
-      walk.push(step)
-    }
-
-    var placement = copy start
-    for step in shorten(fleet, start, walk) {
-      placement = model.moved(fleet, placement, step) else panic("a bad move, with seed {seed}")
-    }
-
-    expect placement == end
-  }
+  seed = u64(each(0..2_000))
+  (fleet, start) = model.random_fleet(seed, 7, 4)
+  var rng = random.new(seed + 1)
+  walk = model.random_walk(fleet, start, 40, edit rng)
+  end = model.carried_out(fleet, start, walk)
+  expect model.carried_out(fleet, start, shorten(fleet, start, walk)) == end
 }

@@ -28,7 +28,7 @@ test "the check agrees with the model on random walks that are cut into waves" {
   for seed in 0..3_000 {
     (fleet, start) = model.random_fleet(u64(seed), 9, 5)
     var rng = random.new(u64(seed + 1)), waves = List<Wave>()
-    for step in wave_model.random_walk(fleet, start, 20, edit rng) {
+    for step in model.random_walk(fleet, start, 20, edit rng) {
       if waves.is_empty() or rng.below(2) == 0 { waves.push([]) }
       waves[waves.size - 1].push(step)
     }

@@ -1,6 +1,5 @@
-// A slow and plain version of the rules for waves, and lists of moves to try them on.
+// A slow and plain version of the rules for waves.
 
-import random
 import ./fleet { Fleet }
 import ./model
 import ./plan { Limits, Move, Wave }
@@ -106,17 +105,4 @@ fn may_share(fleet: Fleet, placement: [Int], wave: [Move], move: Move, limits: L
       group.has(move.machine)
         and group.any(other => other != move.machine and fullest[other] == move.to)
     })
-}
-
-// The allowed ones among some random moves. They wait for each other far more than a plan's do.
-pub fn random_walk(fleet: Fleet, start: [Int], tries: Int, edit rng: random.Rng) -> List<Move> {
-  var placement = copy start, walk = List<Move>()
-  for _ in 0..tries {
-    machine = rng.below(start.size)
-    move = Move { machine, from: placement[machine], to: rng.below(fleet.hosts.size) }
-    placement = model.moved(fleet, placement, move) else continue
-    walk.push(move)
-  }
-
-  walk
 }

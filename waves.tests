@@ -43,7 +43,7 @@ test "a place goes to the first move, even if a later one made room for it" {
 fn expect_good_waves_for_a_walk(seed: u64) {
   var rng = random.new(seed +% 1)
   (fleet, start) = model.random_fleet(seed, 4 + rng.below(14), 3 + rng.below(5))
-  moves = wave_model.random_walk(fleet, start, 100, edit rng)
+  moves = model.random_walk(fleet, start, 100, edit rng)
   limits = Limits { per_host: 1 + rng.below(4), at_once: rng.below(2) * rng.below(5) }
   wave_model.expect_good(fleet, start, moves, schedule(fleet, start, moves, limits), limits)
 }
