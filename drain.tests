@@ -1,8 +1,10 @@
 import ./audit { expect_sound_plan, plan_for }
 import ./drain_model { quickest_drain, with_marks }
+import ./fleet { Host }
 import ./model
 import ./peaks { rebalance }
 import ./plan { Goal, Limits, Overload, Plan }
+import ./racks { Rack, Site }
 import ./samples { hosts_of, move, pinned, using }
 import ./wave_model
 
@@ -124,6 +126,29 @@ test "a drain that can't finish starts with the machines that need no room made"
   machines = [using([8]), using([1]), using([1]), using([3])]
   fleet = Fleet { machines, hosts: hosts_of([10, 10, 4], draining: [0]) }
   expect plan_for(fleet, [0, 0, 0, 1], 2).moves == [move(1, 0, 1), move(2, 0, 1)]
+}
+
+test "a host of no capacity takes an idle machine, unless it's draining too" {
+  var site = Site.of([Rack { hosts: 1, capacity: 10, machines: [0], is_draining: true }])
+  site.fleet.hosts.push(Host { cpu: 0, memory: 0 })
+  expect plan_for(site.fleet, site.placement)
+    == Plan { moves: [move(0, 0, 1)], overloads: [], waves: [], drained: [0] }
+
+  site.fleet.hosts[1].is_draining = true
+  expect plan_for(site.fleet, site.placement)
+    == Plan { moves: [], overloads: [], waves: [], drained: [1] }
+}
+
+test "rivals that start together are left there, and a drain doesn't send them to one host" {
+  var site =
+    Site.of([Rack { hosts: 1, capacity: 10, machines: [3, 4] }, Rack { hosts: 1, capacity: 10 }])
+  site.fleet.apart = [[0, 1]]
+  goal = each(Goal.all)
+  empty = Plan { moves: [], overloads: [], waves: [], drained: [] }
+  expect plan_for(site.fleet, site.placement, 9, goal) == empty
+
+  site.fleet.hosts[0].is_draining = true
+  expect plan_for(site.fleet, site.placement, 9, goal) == Plan { ..empty, moves: [move(1, 0, 1)] }
 }
 
 test "drains of crowded fleets keep every rule" {

@@ -1,5 +1,8 @@
+import ./audit { plan_for }
 import ./fleet { Host, Machine }
 import ./model
+import ./plan { Limits }
+import ./racks { Rack, Site }
 import ./samples { hosts_of, move, pinned, using }
 
 test "a fleet with no overload is left alone" {
@@ -125,6 +128,25 @@ test "overloads get the budget before consolidation does" {
   machines = [using([1]), pinned([6]), using([6]), pinned([2])]
   fleet = Fleet { machines, hosts: hosts_of([1, 10, 10]) }
   expect propose(fleet, [0, 1, 1, 2], 1, :consolidate) == [move(2, 1, 2)]
+}
+
+test "one plan spends its budget on relief, then on a drain, and then on consolidation" {
+  var site = Site.of([
+    Rack { hosts: 1, capacity: 100, machines: [1] },
+    Rack { hosts: 1, capacity: 10, machines: [9, 4] },
+    Rack { hosts: 1, capacity: 10, machines: [3], is_draining: true },
+    Rack { hosts: 1, capacity: 10, machines: [4, 5] },
+  ])
+
+  for machine in [0, 1] { site.fleet.machines[machine].is_pinned = true }
+  (a, b, c, d) = (move(2, 1, 0), move(3, 2, 0), move(5, 3, 0), move(4, 3, 0))
+  (budget, made) = each((1, 1), (2, 2), (3, 2), (4, 4), (9, 4))
+  plan = plan_for(site.fleet, site.placement, budget, :consolidate)
+  expect plan.moves == [a, b, c, d].first_items(made) and plan.overloads.is_empty()
+  expect if budget == 1 { plan.drained.is_empty() } else { plan.drained == [2] }
+
+  in_waves = plan_for(site.fleet, site.placement, 9, :consolidate, Limits { per_host: 2 })
+  expect in_waves.waves == [[a, b], [c, d]]
 }
 
 test "a first choice that leaves another host stuck is reconsidered" {
