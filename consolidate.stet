@@ -1,13 +1,91 @@
 // Empties hosts, by fitting their machines into the valleys of others that are in use.
 
-import ./board { Board }
+import ./board { Board, stays_calm }
+import ./drain { drain_hosts, is_relieved_and_drained }
 import ./evict { Reach }
 import ./fleet { Fleet }
-import ./plan { frees_a_host, is_alone, is_pinned, may_go, no_move_frees_a_host }
+import ./plan {
+  Goal, Move, after_moves, frees_a_host, has_no_overload, has_nothing_to_drain, is_alone, is_pinned,
+  may_go, no_move_frees_a_host, only_consolidates,
+}
+import ./relief { relieve_hosts }
+import ./score { Score }
 import ./stamina { Task }
 
+// The budget is just used up, or else no move would free a host.
+pub spec fn is_consolidated(fleet: Fleet, start: [Int], moves: [Move], budget: Int) -> Bool {
+  moves.size == budget or no_move_frees_a_host(fleet, after_moves(start, moves))
+}
+
+// A fleet with no overload and nothing to drain gets no moves, unless consolidation is the goal.
+pub spec fn respects_calm(fleet: Fleet, start: [Int], moves: [Move], goal: Goal) -> Bool {
+  not has_no_overload(fleet, start)
+    or not has_nothing_to_drain(fleet, start)
+    or moves.is_empty()
+    or (goal is :consolidate and only_consolidates(start, moves))
+}
+
+// Which hosts consolidation tries to empty first.
+table Order       | task: Task {
+  fewest_machines | :emptying
+  smallest_hosts  | :filling
+}
+
+// A large host with few machines is quick to empty, but filling it may free more. So where the
+// hosts differ in size, both orders are tried.
+pub fn consolidate_hosts(edit board: Board, budget: Int) {
+  proved require board.is_all_open(),
+    is_relieved_and_drained(board, budget),
+    respects_calm(board.fleet, board.start, board.moves, :consolidate)
+  claim board.is_set_up_like(old board) and is_relieved_and_drained(board, budget)
+  claim is_consolidated(board.fleet, board.start, board.moves, budget)
+  claim respects_calm(board.fleet, board.start, board.moves, :consolidate)
+
+  if not has_mixed_sizes(board) {
+    consolidate_in_order(edit board, budget, :fewest_machines)
+    return
+  }
+
+  var filled = copy board
+  consolidate_in_order(edit board, budget, :fewest_machines)
+
+  // Both draw on one allowance, or every retry would pay for the loser again.
+  filled.stamina = board.stamina
+  consolidate_in_order(edit filled, budget, :smallest_hosts)
+  board.stamina = filled.stamina
+  if Score.of(filled, :consolidate).beats(Score.of(board, :consolidate)) { board = filled }
+}
+
+// Empties hosts, each of which may give an overload or a drain the room that it lacked. This ends,
+// since emptying a host adds neither to the total overload nor to a draining host.
+fn consolidate_in_order(edit board: Board, budget: Int, order: Order) {
+  proved require board.is_all_open(),
+    is_relieved_and_drained(board, budget),
+    respects_calm(board.fleet, board.start, board.moves, :consolidate)
+  claim board.is_set_up_like(old board) and is_relieved_and_drained(board, budget)
+  claim is_consolidated(board.fleet, board.start, board.moves, budget)
+  claim respects_calm(board.fleet, board.start, board.moves, :consolidate)
+
+  while board.moves.size < budget {
+    invariant respects_calm(board.fleet, board.start, board.moves, :consolidate)
+
+    before = board.moves.size
+    if order is :smallest_hosts { fill_larger_hosts(edit board, budget) }
+    if board.moves.size == before { empty_hosts(edit board, order.task, budget, depth: 0) }
+
+    if board.moves.size == before { empty_hosts(edit board, order.task, budget, depth: 1) }
+
+    if board.moves.size == before { return }
+    prove respects_calm(board.fleet, board.start, board.moves, :consolidate)
+    board.take_shortcuts()
+    proof stays_calm(board)
+    relieve_hosts(edit board, budget)
+    drain_hosts(edit board, budget)
+  }
+}
+
 // Tries the hosts with the fewest machines first. Each is emptied wholly or left as it is.
-pub fn empty_hosts(edit board: Board, task: Task, budget: Int, depth: Int) {
+fn empty_hosts(edit board: Board, task: Task, budget: Int, depth: Int) {
   proved require board.is_all_open()
   claim board.extends(old board, budget) and board.is_all_open()
   claim consolidates(old board, board)
@@ -45,7 +123,7 @@ pub fn empty_hosts(edit board: Board, task: Task, budget: Int, depth: Int) {
 }
 
 // Tries the smallest hosts first, and only sends their machines to larger ones.
-pub fn fill_larger_hosts(edit board: Board, budget: Int) {
+fn fill_larger_hosts(edit board: Board, budget: Int) {
   proved require board.is_all_open()
   claim board.extends(old board, budget) and board.is_all_open()
   claim consolidates(old board, board)
@@ -71,7 +149,7 @@ pub fn fill_larger_hosts(edit board: Board, budget: Int) {
   board.open_all()
 }
 
-pub fn has_mixed_sizes(board: Board) -> Bool {
+fn has_mixed_sizes(board: Board) -> Bool {
   sizes = hosts_in_use(board).map(host => size_of(board, host))
   sizes.any(size => size != sizes[0])
 }

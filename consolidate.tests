@@ -1,7 +1,111 @@
 import ./audit { plan_for }
+import ./fleet { Host }
+import ./model
 import ./plan { Move }
 import ./racks { Rack, Site }
-import ./samples { move }
+import ./samples { hosts_of, move, pinned, using }
+import ./search { propose }
+
+test "machines that peak at different hours are put on one host, by one move each" {
+  fleet = Fleet {
+    machines: [using([8, 1, 1]), using([1, 8, 1]), using([1, 1, 8])],
+    hosts: hosts_of([10, 10, 10]),
+  }
+
+  expect propose(fleet, [0, 1, 2], 9).is_empty()
+  expect propose(fleet, [0, 1, 2], 9, :consolidate) == [move(0, 0, 2), move(1, 1, 2)]
+}
+
+test "no move is spent on a host that can't be wholly emptied" {
+  machines = [using([1]), using([1]), pinned([1]), using([1])]
+  var fleet = Fleet { machines, hosts: hosts_of([10, 10, 10]) }
+  expect propose(fleet, [0, 0, 1, 1], 2, :consolidate).size == 2
+  expect propose(fleet, [0, 0, 1, 1], 1, :consolidate).is_empty()
+  fleet.apart = [[1, 2]]
+  expect propose(fleet, [0, 0, 1, 1], 9, :consolidate).is_empty()
+}
+
+test "a host that stays in use may give up a machine, so that another host can be emptied" {
+  machines = [using([7]), pinned([3]), using([4]), pinned([6])]
+  fleet = Fleet { machines, hosts: hosts_of([10, 10, 10, 10]) }
+  expect propose(fleet, [0, 1, 1, 2], 9, :consolidate) == [move(2, 1, 2), move(0, 0, 1)]
+}
+
+test "consolidation sends nothing to a draining host, even one that has to stay in use" {
+  fleet = Fleet { machines: [pinned([1]), using([1])], hosts: hosts_of([10, 10], draining: [0]) }
+  expect propose(fleet, [0, 1], 9, :consolidate).is_empty()
+}
+
+test "hosts that can't be emptied don't keep the others from being emptied" {
+  // Each of the first 50 hosts is filled by one machine, which no other host could hold.
+  fleet = Fleet {
+    machines: List.filled(50, using([99])) + List.filled(4, using([1])),
+    hosts: hosts_of(List.filled(50, u32(99)) + [10, 10]),
+  }
+
+  start = List.filled_by(50, host => host) + [50, 50, 51, 51]
+  expect propose(fleet, start, 9, :consolidate) == [move(50, 50, 51), move(51, 50, 51)]
+}
+
+// Consolidates a fleet that has no overload, and returns how many hosts that emptied.
+fn expect_sound_consolidation(fleet: Fleet, start: [Int], budget: Int) -> Int {
+  moves = propose(fleet, start, budget, :consolidate)
+  end = model.carried_out(fleet, start, moves)
+  for step in moves {
+    expect start.has(step.to)
+
+    // A host that stays in use only gives up a machine to make room for another.
+    expect not end.has(step.from) or moves.any(other => other.to == step.from)
+  }
+
+  emptied = Set.of(start).size - Set.of(end).size
+  expect moves.size <= budget and moves.is_empty() == (emptied == 0)
+
+  // A host's last machine isn't left there if another host that's in use could take it.
+  for machine, from in end {
+    if moves.size == budget or end.count(host => host == from) > 1 { continue }
+    expect Set.of(end).all(to => model.moved(fleet, end, Move { machine, from, to }) is none)
+  }
+
+  emptied
+}
+
+test "consolidation empties whole hosts, and never starts using an empty one" {
+  set_time_limit(120s)
+  var emptied = 0
+  for seed in 0..80 {
+    (fleet, start) = model.calm_fleet(u64(seed), 20 + seed % 40)
+    emptied += expect_sound_consolidation(fleet, start, if seed % 2 == 0 { 999 } else { seed % 13 })
+  }
+
+  // This is the measured score, which mustn't get worse.
+  expect emptied >= 251
+}
+
+test "the consolidation of any calm fleet is sound" (seed: u64, fill: u8, budget: u8) {
+  set_time_limit(120s)
+  (fleet, start) = model.calm_fleet(seed, 10 + fill % 50)
+  _ = expect_sound_consolidation(fleet, start, budget)
+}
+
+test "consolidation leaves no host that another could take over, however many can't be emptied" (
+  seed: u64,
+  dedicated: u8,
+) {
+  set_time_limit(120s)
+  (roomy, placement) = model.random_fleet(seed, 10, 6)
+  var fleet = roomy, start = placement
+
+  // Each of these hosts is filled by one machine, which no other host could hold.
+  for _ in 0..dedicated % 120 {
+    start.push(fleet.hosts.size)
+    fleet.hosts.push(Host { cpu: 99, memory: 0 })
+    fleet.machines.push(using(List.filled(fleet.hours(), u32(99))))
+  }
+
+  end = model.carried_out(fleet, start, propose(fleet, start, Int.max_value(), :consolidate))
+  expect model.mergeable_hosts(fleet, end) is none
+}
 
 fn one_large_host() -> Site {
   Site.of([
@@ -16,7 +120,7 @@ test "a lightly used large host is filled, if that frees more hosts" {
   expect site.placement == List.filled(21, 0)
 }
 
-test "it's emptied, if the budget is too small for filling it to free more" {
+test "a lightly used large host is emptied, if the budget is too small for filling to free more" {
   var site = one_large_host()
   expect site.rebalance(each(1..=3), :consolidate).moves == [move(0, 0, 1)]
 }

@@ -12,7 +12,7 @@ test "of the machines that are enough alone, the least bulky is chosen" {
   expect choose(needs_of([3]), offers_of([[9], [2], [4], [5]])) == [2]
 }
 
-test "a pair is found where the greedy choice needs three" {
+test "two machines are chosen to leave where the greedy choice needs three" {
   offers = offers_of([[1, 1, 0, 1, 1, 0], [1, 1, 1, 0, 0, 0], [0, 0, 0, 1, 1, 1]])
   expect choose(needs_of([1, 1, 1, 1, 1, 1]), offers) == [1, 2]
   expect choose(needs_of([6, 6]), offers_of([[4, 4], [5, 1], [1, 5], [2, 0], [0, 2]])).size == 2
@@ -24,7 +24,7 @@ test "a need that can't be met is met as far as it can be" {
   expect choose(needs_of([9, 1]), offers) == [2, 0]
 }
 
-test "the choice is as small as the best of all subsets" (
+test "the machines chosen to leave are as few as the best of all subsets" (
   rows: [[Small; 3]; 8],
   wanted: [Small; 3],
 ) {

@@ -1,9 +1,10 @@
 // Moves machines off the draining hosts, and lists those that are empty.
 
-import ./board { Board }
+import ./board { Board, stays_calm }
 import ./evict { Reach }
 import ./fleet { Fleet, is_well_formed }
 import ./plan { has_nothing_to_drain, is_draining, is_pinned, lists_drained, no_move_drains }
+import ./relief { is_relieved, relieve_hosts }
 import ./stamina { Task }
 
 // Making room reads all of a destination's machines, so trying it for each of a crowd that's stuck
@@ -20,6 +21,32 @@ table Effort   | max_moves: Int? | depth: Int | task: Task {
   deep_detours | none            | 2          | :deep_drain
 }
 
+// The budget is just used up, or else no move would lessen an overload or take a machine off a
+// draining host.
+pub spec fn is_relieved_and_drained(board: Board, budget: Int) -> Bool {
+  is_relieved(board, budget)
+    and (board.moves.size == budget or no_move_drains(board.fleet, board.placement))
+}
+
+// Empties the draining hosts. Making room for their machines may also make some for an overload.
+// This ends, since each round takes a machine off a draining host, and none ever goes to one.
+pub fn drain_hosts(edit board: Board, budget: Int) {
+  proved require board.is_all_open(), is_relieved(board, budget)
+  claim board.is_set_up_like(old board) and is_relieved_and_drained(board, budget)
+  claim if has_nothing_to_drain(board.fleet, board.start) { board.moves == old board.moves }
+
+  while board.moves.size < budget {
+    invariant board.is_set_up_like(old board) and is_relieved(board, budget)
+
+    proof stays_calm(board)
+    before = board.moves.size
+    drain_quickest_first(edit board, budget)
+    if board.moves.size == before { return }
+    board.take_shortcuts()
+    relieve_hosts(edit board, budget)
+  }
+}
+
 // A draining host that's waiting for its turn. It's taken to need one move for each machine, until
 // a trial shows that room has to be made too.
 type Job { host: Int, moves: Int, handicap: F64 }
@@ -30,7 +57,7 @@ fn is_sooner(a: Job, b: Job) -> Bool {
 }
 
 // Starts with the hosts that take the fewest moves to empty, and ends with those that can't be.
-pub fn empty_hosts(edit board: Board, budget: Int) {
+fn drain_quickest_first(edit board: Board, budget: Int) {
   proved require board.is_all_open()
   claim board.continues(old board, budget)
   claim if is_stalled(old board, board, budget) { no_move_drains(board.fleet, board.placement) }

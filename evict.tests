@@ -58,12 +58,18 @@ test "the hosts that a plan fills never hide those where room can be made" (exod
   expect_all_leave(exodus, filled: 0)
 }
 
-test "nor do those that were full already, if room is made one deep" (exodus: Exodus, filled: u8) {
+test "hosts that were full already never hide those where room can be made one deep" (
+  exodus: Exodus,
+  filled: u8,
+) {
   set_time_limit(120s)
   expect_all_leave(Exodus { ..exodus, is_deep: false }, filled)
 }
 
-test "nor do those to which the plan has sent a rival" (hosts: UpTo40, seed: u64) {
+test "hosts to which a plan has sent a rival never hide those where room can be made" (
+  hosts: UpTo40,
+  seed: u64,
+) {
   set_time_limit(120s)
   var site = Site.of([
     Rack { hosts, capacity: 2, machines: [2], is_draining: true },

@@ -8,7 +8,7 @@ fn has_place(moves: [Move], wave: [Int], at: Int, limits: Limits) -> Bool {
     })
 }
 
-test "moves come out as they would from a scan of the whole list" (seed: u64) {
+test "moves come out of the queue as they would from a scan of the whole list" (seed: u64) {
   var rng = random.new(seed)
   hosts = 2 + rng.below(7)
   limits = Limits { per_host: 1 + rng.below(3), at_once: rng.below(5) }

@@ -16,6 +16,31 @@ const max_counted_detours = 2
 // How many moves a host's handicap can be worth.
 const max_delay = 4.0
 
+// The budget is just used up, or else no move would lessen an overload.
+pub spec fn is_relieved(board: Board, budget: Int) -> Bool {
+  board.moves.size == budget
+    or (board.moves.size < budget and no_move_helps(board.fleet, board.placement))
+}
+
+// Ends or lessens the overloads, in rounds, as each gain may open the way to another. This ends,
+// since a gain lowers the total overload.
+pub fn relieve_hosts(edit board: Board, budget: Int) {
+  proved require board.is_all_open(), board.moves.size <= budget
+  claim board.is_set_up_like(old board) and is_relieved(board, budget)
+  claim if (old board).is_calm() { board.moves == old board.moves }
+
+  while board.moves.size < budget {
+    invariant board.is_set_up_like(old board) and board.moves.size <= budget
+    invariant if (old board).is_calm() { board.moves == old board.moves }
+
+    before = board.moves.size
+    clear_hosts(edit board, budget)
+    if board.moves.size == before { ease_hosts(edit board, budget) }
+    if board.moves.size == before { return }
+    board.take_shortcuts()
+  }
+}
+
 // An overloaded host that's waiting for its next attempt.
 type Job {
   host: Int,
@@ -35,7 +60,7 @@ fn is_sooner(a: Job, b: Job) -> Bool {
 }
 
 // Clears as many hosts as it can, starting with those that take the fewest moves.
-pub fn clear_hosts(edit board: Board, budget: Int) {
+fn clear_hosts(edit board: Board, budget: Int) {
   proved require board.is_all_open()
   claim board.continues(old board, budget)
   claim if (old board).is_calm() { board.moves == old board.moves }
@@ -81,7 +106,7 @@ fn attempt(edit board: Board, job: Job, budget: Int) -> Bool {
 }
 
 // Lessens the overloads that can't be ended, starting with the worst host.
-pub fn ease_hosts(edit board: Board, budget: Int) {
+fn ease_hosts(edit board: Board, budget: Int) {
   proved require board.is_all_open()
   claim board.continues(old board, budget)
   claim if old board.moves.size == board.moves.size and board.moves.size < budget {

@@ -23,7 +23,7 @@ test "a wave isn't empty, and doesn't move a machine twice" {
   expect not may_run(fleet, [0], [[move(0, 0, 1), move(0, 1, 2)]], loose)
 }
 
-test "the check agrees with the model on random walks that are cut into waves" {
+test "the check of waves agrees with the model on random walks that are cut into waves" {
   var passed = 0, refused = 0
   for seed in 0..3_000 {
     (fleet, start) = model.random_fleet(u64(seed), 9, 5)
