@@ -31,8 +31,8 @@ table Order       | task: Task {
   smallest_hosts  | :filling
 }
 
-// A large host with few machines is quick to empty, but filling it may free more. So where the
-// hosts differ in size, both orders are tried.
+// Empties as many hosts as it can. A large host with few machines is quick to empty, but filling it
+// may free more. So where the hosts differ in size, both orders are tried.
 pub fn consolidate_hosts(edit board: Board, budget: Int) {
   proved require board.is_all_open(),
     is_relieved_and_drained(board, budget),
@@ -95,7 +95,8 @@ fn empty_hosts(edit board: Board, task: Task, budget: Int, depth: Int) {
 
   spec fleet = board.fleet
   spec placement = board.placement
-  candidates = list_candidates(edit board)
+  close_empty_hosts(edit board)
+  candidates = list_candidates(board)
   for at, host in candidates {
     invariant board.extends(old board, budget)
     invariant if board.moves.size == old board.moves.size and board.moves.size < budget {
@@ -128,7 +129,8 @@ fn fill_larger_hosts(edit board: Board, budget: Int) {
   claim board.extends(old board, budget) and board.is_all_open()
   claim consolidates(old board, board)
 
-  var candidates = list_candidates(edit board)
+  close_empty_hosts(edit board)
+  var candidates = list_candidates(board)
   candidates.sort_by(host => size_of(board, host))
   var larger = hosts_in_use(board).sorted_by(host => -size_of(board, host))
   for host in candidates {
@@ -136,6 +138,8 @@ fn fill_larger_hosts(edit board: Board, budget: Int) {
       if board.is_open(each) { (old board.placement).has(each) }
     }
 
+    // A host that's no larger than this one has to be closed, or it could take these machines and
+    // then cost more moves to empty. The candidates only get larger, so none is opened again.
     while larger.last() is some(other) and size_of(board, other) <= size_of(board, host) {
       board.set_closed(other, true)
       _ = larger.pop()
@@ -143,6 +147,8 @@ fn fill_larger_hosts(edit board: Board, budget: Int) {
 
     if larger.is_empty() { break }
     reach = Reach.of(board, :filling, budget, depth: 0) else break
+
+    // A failed attempt opens the host again, and it's too small for those that follow.
     if not try_to_empty(edit board, host, reach) { board.set_closed(host, true) }
   }
 
@@ -160,32 +166,38 @@ fn size_of(board: Board, host: Int) -> F64 {
 
 fn hosts_in_use(board: Board) -> List<Int> { Set.of(board.placement).keys() }
 
-// Closes the empty hosts, and returns those that may be emptied, with the fewest machines first.
-fn list_candidates(edit board: Board) -> List<Int> {
+// Keeps consolidation from starting to use an empty host.
+fn close_empty_hosts(edit board: Board) {
   proved require board.is_all_open()
   claim board.extends(old board, 0) and board.moves == old board.moves
   claim every host in 0..board.hosts.size { board.is_open(host) == board.placement.has(host) }
+
+  for host in 0..board.hosts.size {
+    invariant every each in 0..board.hosts.size {
+      board.is_open(each) == (each >= host or board.placement.has(each))
+    }
+
+    if board.hosts[host].residents.is_empty() { board.set_closed(host, true) }
+  }
+}
+
+// The hosts that may be emptied, with the fewest machines first.
+fn list_candidates(board: Board) -> List<Int> {
   claim every host in result { holds_no_pinned(board, host) and board.placement.has(host) }
   claim every host in board.placement {
     takes_more_than_a_move(board.fleet, board.placement, host) or result.has(host)
   }
 
-  spec fleet = board.fleet
-  spec placement = board.placement
   var candidates = List<Int>()
-  for host in 0..board.hosts.size {
-    invariant every each in placement { board.is_open(each) }
+  for host, state in board.hosts {
     invariant every done in 0..host {
-      takes_more_than_a_move(fleet, placement, done) or candidates.has(done)
+      takes_more_than_a_move(board.fleet, board.placement, done) or candidates.has(done)
     }
 
-    residents = board.hosts[host].residents
-    if residents.is_empty() {
-      board.set_closed(host, true)
-    } else if not residents.any(machine => board.fleet.machines[machine].is_pinned) {
-      prove board.placement[residents[0]] == host
-      candidates.push(host)
-    }
+    if state.residents.is_empty() { continue }
+    if state.residents.any(machine => board.fleet.machines[machine].is_pinned) { continue }
+    prove board.placement[state.residents[0]] == host
+    candidates.push(host)
   }
 
   candidates.sort_by(host => {
@@ -222,7 +234,7 @@ spec fn holds_no_pinned(board: Board, host: Int) -> Bool {
   every machine, home in board.start { home != host or not is_pinned(board.fleet, machine) }
 }
 
-// A host that has been emptied is left closed.
+// Empties a host and leaves it closed, or else makes no move and returns false.
 fn try_to_empty(edit board: Board, host: Int, reach: Reach) -> Bool {
   proved require holds_no_pinned(board, host)
   claim board.extends(old board, reach.limit)
