@@ -12,7 +12,7 @@ import ./plan {
 import ./replay { replay }
 import ./search
 import ./wave_check { journeys_decide_all, may_run, only_reorders }
-import ./wave_harm { Stage, is_harmless, safe_wave_is_harmless }
+import ./wave_harm { MoveState, is_harmless, safe_wave_is_harmless }
 import ./wave_rules { are_workable, have_same_journeys, joined }
 import ./waves { schedule }
 
@@ -85,8 +85,8 @@ export fn rebalance(
   // Whichever moves of a wave are running, finished or failed, no harm is done.
   claim if succeeds {
     every at, wave in result.waves {
-      every stages: List<Stage> {
-        is_harmless(fleet, after_moves(old placement, joined(result.waves[..at])), wave, stages)
+      every states: List<MoveState> {
+        is_harmless(fleet, after_moves(old placement, joined(result.waves[..at])), wave, states)
       }
     }
   }
@@ -132,11 +132,11 @@ export fn rebalance(
   }
 
   prove every at, wave in waves {
-    every stages: List<Stage> {
-      is_harmless(fleet, after_moves(placement, joined(waves[..at])), wave, stages)
+    every states: List<MoveState> {
+      is_harmless(fleet, after_moves(placement, joined(waves[..at])), wave, states)
     }
   } by {
-    safe_wave_is_harmless(fleet, after_moves(placement, joined(waves[..at])), wave, stages)
+    safe_wave_is_harmless(fleet, after_moves(placement, joined(waves[..at])), wave, states)
   }
 
   overloads = find_overloads(fleet, end)

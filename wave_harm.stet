@@ -6,13 +6,19 @@ import ./plan { Move, capacity_of, load_of, must_stay_apart, use_of }
 import ./wave_rules { arriving, is_safe_wave }
 
 // A move that hasn't begun is like one that failed, since its machine is only on its source.
-pub type Stage = running | finished | failed
+pub type MoveState = running | finished | failed
 
-// The placement is from the start of the wave, and the stages are by machine.
-spec fn is_on(placement: [Int], wave: [Move], stages: [Stage], machine: Int, host: Int) -> Bool {
-  stage = stages.get(machine) else :failed
-  has_left = stage is :finished and any move in wave { move.machine == machine }
-  has_come = stage is not :failed
+// The placement is from the start of the wave, and the states are by machine.
+spec fn is_on(
+  placement: [Int],
+  wave: [Move],
+  states: [MoveState],
+  machine: Int,
+  host: Int,
+) -> Bool {
+  state = states.get(machine) else :failed
+  has_left = state is :finished and any move in wave { move.machine == machine }
+  has_come = state is not :failed
     and any move in wave { move.machine == machine and move.to == host }
   has_come or (placement.get(machine) == host and not has_left)
 }
@@ -21,13 +27,13 @@ spec fn load_during(
   fleet: Fleet,
   placement: [Int],
   wave: [Move],
-  stages: [Stage],
+  states: [MoveState],
   host: Int,
   hour: Int,
   resource: Resource,
 ) -> Int {
   range_list(0, placement.size).sum(machine => {
-    if is_on(placement, wave, stages, machine, host) {
+    if is_on(placement, wave, states, machine, host) {
       use_of(fleet, machine, hour, resource)
     } else {
       0
@@ -36,11 +42,11 @@ spec fn load_during(
 }
 
 // No destination is overloaded, and rivals only share a host if both were there to begin with.
-pub spec fn is_harmless(fleet: Fleet, placement: [Int], wave: [Move], stages: [Stage]) -> Bool {
+pub spec fn is_harmless(fleet: Fleet, placement: [Int], wave: [Move], states: [MoveState]) -> Bool {
   (every move in wave {
     every hour in 0..fleet.hours() {
       every resource: Resource {
-        load_during(fleet, placement, wave, stages, move.to, hour, resource)
+        load_during(fleet, placement, wave, states, move.to, hour, resource)
           <= capacity_of(fleet, move.to, resource)
       }
     }
@@ -49,8 +55,8 @@ pub spec fn is_harmless(fleet: Fleet, placement: [Int], wave: [Move], stages: [S
       every b in 0..placement.size {
         every host: Int {
           if must_stay_apart(fleet, a, b)
-              and is_on(placement, wave, stages, a, host)
-              and is_on(placement, wave, stages, b, host) {
+              and is_on(placement, wave, states, a, host)
+              and is_on(placement, wave, states, b, host) {
             placement[a] == host and placement[b] == host
           }
         }
@@ -58,19 +64,24 @@ pub spec fn is_harmless(fleet: Fleet, placement: [Int], wave: [Move], stages: [S
     }
 }
 
-pub proof fn safe_wave_is_harmless(fleet: Fleet, placement: [Int], wave: [Move], stages: [Stage]) {
+pub proof fn safe_wave_is_harmless(
+  fleet: Fleet,
+  placement: [Int],
+  wave: [Move],
+  states: [MoveState],
+) {
   require is_safe_wave(fleet, placement, wave)
-  claim is_harmless(fleet, placement, wave, stages)
+  claim is_harmless(fleet, placement, wave, states)
 
   prove every move in wave {
     every hour in 0..fleet.hours() {
       every resource: Resource {
-        load_during(fleet, placement, wave, stages, move.to, hour, resource)
+        load_during(fleet, placement, wave, states, move.to, hour, resource)
           <= capacity_of(fleet, move.to, resource)
       }
     }
   } by {
-    only_arrivals_add(fleet, placement, wave, stages, move.to, hour, resource)
+    only_arrivals_add(fleet, placement, wave, states, move.to, hour, resource)
   }
 }
 
@@ -78,20 +89,20 @@ proof fn only_arrivals_add(
   fleet: Fleet,
   placement: [Int],
   wave: [Move],
-  stages: [Stage],
+  states: [MoveState],
   host: Int,
   hour: Int,
   resource: Resource,
 ) {
   decreases wave.size
-  claim load_during(fleet, placement, wave, stages, host, hour, resource)
+  claim load_during(fleet, placement, wave, states, host, hour, resource)
     <= load_of(fleet, placement, host, hour, resource) + arriving(fleet, wave, host, hour, resource)
 
   if wave.last() is some(last) {
     spec others = wave[..wave.size - 1]
-    only_arrivals_add(fleet, placement, others, stages, host, hour, resource)
-    prove load_during(fleet, placement, wave, stages, host, hour, resource)
-      <= load_during(fleet, placement, others, stages, host, hour, resource)
+    only_arrivals_add(fleet, placement, others, states, host, hour, resource)
+    prove load_during(fleet, placement, wave, states, host, hour, resource)
+      <= load_during(fleet, placement, others, states, host, hour, resource)
         + if last.to == host { use_of(fleet, last.machine, hour, resource) } else { 0 }
   }
 }
