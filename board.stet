@@ -7,7 +7,6 @@ import ./apart { Memberships, are_complete, list_memberships, meets_rival }
 import ./fleet { Fleet, Resource, is_well_formed }
 import ./harm
 import ./jams { Jams }
-import ./leeway { Leeway, list_leeways }
 import ./loads { sum_profiles }
 import ./plan {
   Move, after_move, after_moves, capacity_of, goes_to, is_overloaded, is_pinned, is_workable,
@@ -47,10 +46,10 @@ pub type Board {
   pub dead_ends: Int = 0,
   // How many of those were met in finding out that a host is jammed.
   pub jam_dead_ends: Int = 0,
-  pub jams: Jams,
+  // The board keeps these because a jam ends whenever its machine moves, or is moved back.
+  pub readonly jams: Jams,
   pub stamina: Stamina = Stamina.new(),
-  memberships: Memberships,
-  leeways: List<Leeway>,
+  pub readonly memberships: Memberships,
   // Each machine's position among its host's residents.
   seats: List<Int>,
   // What each machine's bulk is multiplied by.
@@ -134,7 +133,6 @@ pub fn Board.new(fleet: Fleet, placement: [Int]) -> Board {
     hosts[host].residents.push(machine)
   }
 
-  leeways = list_leeways(fleet, placement)
   Board {
     fleet,
     start: placement,
@@ -146,9 +144,8 @@ pub fn Board.new(fleet: Fleet, placement: [Int]) -> Board {
     }),
     cpu_weight: weight_of(fleet.hosts.sum(host => Int(host.cpu))),
     memory_weight: weight_of(fleet.hosts.sum(host => Int(host.memory))),
-    jams: Jams.new(leeways),
+    jams: Jams.new(fleet, placement),
     memberships: list_memberships(fleet),
-    leeways,
     seats,
     distortions: List.filled(placement.size, 1.0),
   }
@@ -177,7 +174,7 @@ pub fn Board.start_over(edit self, edit rng: random.Rng) {
   claim @is_set_up_like(old self) and @moves.is_empty()
 
   @undo_to(0)
-  @jams = Jams.new(@leeways)
+  @jams.forget()
   for edit distortion in @distortions { distortion = (4.0 * rng.float() - 2.0).exp() }
   for edit state in @hosts { state.handicap = rng.float() }
 
@@ -215,6 +212,16 @@ pub fn Board.move(edit self, machine: Int, to: Int) {
   @moves.push(move)
   @jams.note_departure(machine, @fleet.machines[machine], move.from)
   relocate(edit @hosts, edit @seats, edit @placement, @fleet, move)
+}
+
+// Remembers that a machine fits nowhere.
+pub fn Board.note_stuck(edit self, machine: Int) {
+  @jams.note_stuck(machine, @fleet.machines[machine], @placement[machine])
+}
+
+// Remembers that room had to be made for a machine where it now is.
+pub fn Board.note_settled(edit self, machine: Int) {
+  @jams.note_settled(machine, @fleet.machines[machine], @placement[machine])
 }
 
 // Takes back all but the first `kept` moves.
@@ -400,69 +407,4 @@ inline fn Board.fit_that_beats(
   }
 
   if fit.beats(best) { fit } else { none }
-}
-
-// For each host, whether it holds a machine that stays, and that this one must stay apart from.
-fn Board.hosts_of_rivals(self, machine: Int, stays: fn(Int) -> Bool) -> List<Bool> {
-  var has_rival = List.filled(@hosts.size, false)
-  for group in @memberships[machine] {
-    for other in @fleet.apart[group] {
-      if stays(other) { has_rival[@placement[other]] = true }
-    }
-  }
-
-  has_rival
-}
-
-// A quick test that more than this many machines would have to leave before a host could take a
-// guest. It may miss that, but is never wrong to say so.
-pub fn Board.needs_more_moves(self, host: Int, guest: Int, moves: Int) -> Bool {
-  state = @hosts[host]
-  if moves >= state.residents.size { return false }
-
-  var most_cpu = 0, most_memory = 0
-  for machine in state.residents {
-    most_cpu = max(most_cpu, @fleet.machines[machine].cpu[@peak_hours[machine].cpu])
-    most_memory = max(most_memory, @fleet.machines[machine].memory[@peak_hours[machine].memory])
-  }
-
-  uses = @fleet.machines[guest]
-  state.cpu.lack(uses.cpu, @peak_hours[guest].cpu) > moves * most_cpu
-    or state.memory.lack(uses.memory, @peak_hours[guest].memory) > moves * most_memory
-}
-
-// Whether a known obstacle would have to leave the host before it could take the machine.
-pub fn Board.is_jammed(self, host: Int, machine: Int, depth: Int) -> Bool {
-  obstacles = @jams.obstacles(depth)
-  not obstacles.leave_room(host, @fleet.machines[machine])
-    or @rivals_on(host, machine).any(rival => obstacles.machines.has(rival))
-}
-
-// Returns at most `count` open hosts that could hold the machine if all but their pinned machines
-// left. Jammed hosts come last, and otherwise those that seem to lack the least room come first.
-pub fn Board.nearest_hosts(self, machine: Int, count: Int, depth: Int) -> List<Int> {
-  claim every host in result { @is_open(host) }
-
-  uses = @fleet.machines[machine]
-  peaks = @peak_hours[machine]
-  obstacles = @jams.obstacles(depth)
-  has_pinned_rival = @hosts_of_rivals(machine, rival => @fleet.machines[rival].is_pinned)
-  has_stuck_rival = @hosts_of_rivals(machine, rival => obstacles.machines.has(rival))
-  var nearest = List<((Bool, F64), Int)>()
-  for host, state in @hosts {
-    has = @fleet.hosts[host]
-    if state.is_closed or has.is_draining { continue }
-    if host == @placement[machine] or has_pinned_rival[host] { continue }
-    if uses.cpu[peaks.cpu] > has.cpu or uses.memory[peaks.memory] > has.memory { continue }
-
-    lack = @weigh(state.cpu.lack(uses.cpu, peaks.cpu), state.memory.lack(uses.memory, peaks.memory))
-    if nearest.size == count and (false, lack) >= nearest[count - 1].0 { continue }
-    rank = (has_stuck_rival[host] or not obstacles.leave_room(host, uses), lack)
-    if nearest.size == count and rank >= nearest[count - 1].0 { continue }
-    if not @leeways[host].holds(uses) { continue }
-    nearest.insert(nearest.partition_point(each => each.0 <= rank), (rank, host))
-    nearest.truncate(count)
-  }
-
-  nearest.map(each => each.1)
 }

@@ -94,45 +94,3 @@ test "a machine goes where the peaks rise least, and to an empty host only if no
     }
   }
 }
-
-test "room is sought on just those hosts that could take a machine if all others that may left" {
-  for seed in 0..40 {
-    (fleet, start) = model.varied_fleet(u64(seed), 50 + seed)
-    board = Board.new(fleet, start)
-    for machine, from in start.first_items(10) {
-      if fleet.machines[machine].is_pinned { continue }
-      cleared = List.filled_by(start.size, other => {
-        if other == machine or fleet.machines[other].is_pinned { start[other] } else { -1 }
-      })
-
-      expected = List
-        .filled_by(fleet.hosts.size, host => host)
-        .filter(to => model.moved(fleet, cleared, Move { machine, from, to }) is not none)
-      expect board.nearest_hosts(machine, fleet.hosts.size, depth: 1).sorted() == expected
-    }
-  }
-}
-
-test "a host is jammed just while a stuck machine is in the way" {
-  fleet = Fleet { machines: [using([6]), using([5]), using([9])], hosts: hosts_of([10, 10, 10, 5]) }
-  var board = Board.new(fleet, [0, 1, 2])
-  board.jams.note_stuck(1, fleet.machines[1], 1)
-  expect board.nearest_hosts(0, 9, depth: 1) == [2, 1]
-  expect board.nearest_hosts(0, 9, depth: 2) == [1, 2]
-
-  board.move(1, 3)
-  board.move(0, 1)
-  board.jams.note_settled(0, fleet.machines[0], 1)
-  depth = each(1, 2)
-  expect board.is_jammed(1, 2, depth)
-  board.undo_to(0)
-  expect not board.is_jammed(1, 2, depth)
-}
-
-test "a host needs as many moves as its largest machines would take to make the room" {
-  guest = each(Machine { cpu: [7], memory: [0] }, Machine { cpu: [0], memory: [70] })
-  machines = [guest] + List.filled(3, Machine { cpu: [3], memory: [30] })
-  fleet = Fleet { machines, hosts: hosts_of([10, 10]) }
-  moves = each(0, 1, 2, 3, Int.max_value())
-  expect Board.new(fleet, [0, 1, 1, 1]).needs_more_moves(1, 0, moves) == (moves < 2)
-}

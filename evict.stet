@@ -7,6 +7,7 @@ import ./board { Board }
 import ./cover
 import ./excess { Excess }
 import ./plan { is_pinned, may_go }
+import ./prospects { is_jammed, nearest_hosts, needs_more_moves }
 import ./stamina { Task }
 
 // How many hosts are considered for making room.
@@ -118,7 +119,7 @@ pub fn send_away(edit board: Board, machine: Int, reach: Reach) -> Bool {
   }
 
   board.dead_ends += 1
-  board.jams.note_stuck(machine, board.fleet.machines[machine], board.placement[machine])
+  board.note_stuck(machine)
   if reach.depth == 0 or reach.limit - board.moves.size < 2 or reach.is_spent(board) {
     return false
   }
@@ -136,21 +137,20 @@ fn displace_others(edit board: Board, machine: Int, reach: Reach) -> Bool {
     has_left(board, machine) and board.moves.size > old board.moves.size
   }
 
-  inner = Reach { ..reach, limit: reach.limit - 1, depth: reach.depth - 1 }
   loop {
     invariant board.is_set_up_like(old board) and board.moves == old board.moves
 
     var has_found_jam = false
-    for host in board.nearest_hosts(machine, breadth, reach.depth) {
-      (before, was_jammed) = (board.dead_ends, board.is_jammed(host, machine, reach.depth))
-      if make_room(edit board, host, machine, inner) {
+    for host in nearest_hosts(board, machine, breadth, reach.depth) {
+      (before, was_jammed) = (board.dead_ends, is_jammed(board, host, machine, reach.depth))
+      if make_room(edit board, host, machine, reach) {
         board.move(machine, host)
-        board.jams.note_settled(machine, board.fleet.machines[machine], host)
+        board.note_settled(machine)
         return true
       }
 
       board.dead_ends += 1
-      if not was_jammed and board.is_jammed(host, machine, reach.depth) {
+      if not was_jammed and is_jammed(board, host, machine, reach.depth) {
         board.jam_dead_ends += board.dead_ends - before
         has_found_jam = true
       }
@@ -184,25 +184,27 @@ pub fn send_all_away(edit board: Board, machines: [Int], reach: Reach) -> Bool {
 }
 
 // Sends away whatever keeps a host from taking a guest, or else changes nothing and returns false.
+// The reach is the guest's, and one move of it is left for the guest to make.
 fn make_room(edit board: Board, host: Int, guest: Int, reach: Reach) -> Bool {
   proved require board.is_open(host)
-  claim board.continues(old board, reach.limit)
+  claim board.continues(old board, reach.limit - 1)
   claim if result {
     may_go(board.fleet, board.placement, guest, host)
   } else {
     board.moves == old board.moves
   }
 
+  inner = Reach { ..reach, limit: reach.limit - 1, depth: reach.depth - 1 }
   rivals = board.rivals_on(host, guest)
   if rivals.any(rival => board.fleet.machines[rival].is_pinned) { return false }
-  if board.needs_more_moves(host, guest, reach.limit - board.moves.size) { return false }
+  if needs_more_moves(board, host, guest, inner.limit - board.moves.size) { return false }
 
   start = board.moves.size
   board.set_closed(host, true)
 
   // The machines to shed are chosen by code that isn't proved, so the board has the last word.
-  has_room = send_all_away(edit board, rivals, reach)
-    and shed(edit board, excess_for(board, host, guest, reach.depth + 1), reach)
+  has_room = send_all_away(edit board, rivals, inner)
+    and shed(edit board, excess_for(board, host, guest, reach.depth), inner)
     and board.allows(guest, host)
   board.set_closed(host, false)
   if not has_room { board.undo_to(start) }
@@ -214,7 +216,7 @@ fn excess_for(board: Board, host: Int, guest: Int, depth: Int) -> Excess {
   claim result.spares_pinned(board.fleet)
 
   var excess = Excess.of(board, host, guest)
-  if not board.is_jammed(host, guest, depth) {
+  if not is_jammed(board, host, guest, depth) {
     excess.rule_out(board.jams.obstacles(depth).machines)
   }
 

@@ -1,11 +1,12 @@
-// The most room that could ever be made on a host, which is what its pinned machines leave.
+// The most room that could be made on a host, given the machines that stay there. Those are its
+// pinned ones at first, and jams.stet adds the ones that the search has found to be stuck.
 
 import ./fleet { Fleet, Machine, is_well_formed }
 import ./room { Room }
 
 pub type Leeway { cpu: Room, memory: Room }
 
-// Each host's leeway. The fleet has to have a machine.
+// What each host's pinned machines leave. The fleet has to have a machine.
 pub fn list_leeways(fleet: Fleet, placement: [Int]) -> List<Leeway> {
   proved require is_well_formed(fleet, placement)
 
