@@ -11,6 +11,7 @@ import ./plan {
 import ./relief { relieve_hosts }
 import ./score { Score }
 import ./stamina { Task }
+import ./steps { Step }
 
 // The budget is just used up, or else no move would free a host.
 pub spec fn is_consolidated(fleet: Fleet, start: [Int], moves: [Move], budget: Int) -> Bool {
@@ -71,9 +72,9 @@ fn consolidate_in_order(edit board: Board, budget: Int, order: Order) {
 
     before = board.moves.size
     if order is :smallest_hosts { fill_larger_hosts(edit board, budget) }
-    if board.moves.size == before { empty_hosts(edit board, order.task, budget, depth: 0) }
+    if board.moves.size == before { empty_hosts(edit board, order.task, :direct, budget) }
 
-    if board.moves.size == before { empty_hosts(edit board, order.task, budget, depth: 1) }
+    if board.moves.size == before { empty_hosts(edit board, order.task, :many_detours, budget) }
 
     if board.moves.size == before { return }
     prove respects_calm(board.fleet, board.start, board.moves, :consolidate)
@@ -85,11 +86,13 @@ fn consolidate_in_order(edit board: Board, budget: Int, order: Order) {
 }
 
 // Tries the hosts with the fewest machines first. Each is emptied wholly or left as it is.
-fn empty_hosts(edit board: Board, task: Task, budget: Int, depth: Int) {
+fn empty_hosts(edit board: Board, task: Task, step: Step, budget: Int) {
   proved require board.is_all_open()
   claim board.extends(old board, budget) and board.is_all_open()
   claim consolidates(old board, board)
-  claim if depth == 0 and board.moves.size == old board.moves.size and board.moves.size < budget {
+  claim if step is :direct
+      and board.moves.size == old board.moves.size
+      and board.moves.size < budget {
     no_move_frees_a_host(board.fleet, board.placement)
   }
 
@@ -108,14 +111,16 @@ fn empty_hosts(edit board: Board, task: Task, budget: Int, depth: Int) {
       if board.is_open(each) { (old board.placement).has(each) }
     }
 
-    reach = Reach.of(board, task, budget, depth) else break
+    reach = Reach.of(board, task, budget, step.depth) else break
     dead_ends = board.dead_ends
-    if not try_to_empty(edit board, host, reach) and depth > 0 {
+    if not try_to_empty(edit board, host, reach) and step.depth > 0 {
       board.stamina.waste(task, board.dead_ends - dead_ends)
     }
   }
 
-  prove if depth == 0 and board.moves.size == old board.moves.size and board.moves.size < budget {
+  prove if step is :direct
+      and board.moves.size == old board.moves.size
+      and board.moves.size < budget {
     (every host in placement { takes_more_than_a_move(fleet, placement, host) })
       and no_move_frees_a_host(fleet, placement)
   }

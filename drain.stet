@@ -6,19 +6,17 @@ import ./fleet { Fleet, is_well_formed }
 import ./plan { has_nothing_to_drain, is_draining, is_pinned, lists_drained, no_move_drains }
 import ./relief { is_relieved, relieve_hosts }
 import ./stamina { Task }
+import ./steps { Step }
 
 // Making room reads all of a destination's machines, so trying it for each of a crowd that's stuck
-// would be quadratic. An effort is given up for a host once it has failed this many times.
+// would be quadratic. A step is given up for a host once it has failed this many times.
 const max_failures = 100
 
-// The ways to send one machine away, from the cheapest. They go as deep as relief does. The task is
-// the one that pays when its host can't be emptied whole.
-table Effort   | max_moves: Int? | depth: Int | task: Task {
-  direct       | 1               | 0          | :quick_drain
-  one_detour   | 2               | 1          | :quick_drain
-  two_detours  | 3               | 2          | :quick_drain
-  many_detours | none            | 1          | :partial_drain
-  deep_detours | none            | 2          | :deep_drain
+// What each step counts as, on a host that isn't being emptied whole.
+table partial_task(step: Step) -> Task {
+  :direct or :one_detour or :two_detours => :quick_drain
+  :many_detours                          => :partial_drain
+  :deep_detours                          => :deep_drain
 }
 
 // The budget is just used up, or else no move would lessen an overload or take a machine off a
@@ -92,7 +90,7 @@ fn drain_quickest_first(edit board: Board, budget: Int) {
     (start, dead_ends) = (board.moves.size, board.dead_ends)
     leaving = movable_machines(board, job.host)
     has_pinned = leaving.size < board.hosts[job.host].residents.size
-    if has_pinned or not try_all(edit board, leaving) {
+    if has_pinned or not drain_all(edit board, leaving) {
       board.stamina.waste(:whole_drain, board.dead_ends - dead_ends)
       leftovers.append(leaving)
       continue
@@ -109,11 +107,11 @@ fn drain_quickest_first(edit board: Board, budget: Int) {
     } else if board.moves.size > budget {
       board.stamina.waste(:whole_drain, board.dead_ends - dead_ends)
       board.undo_to(start)
-      send_some_away(edit board, leaving, budget)
+      drain_partly(edit board, leaving, budget)
     }
   }
 
-  send_some_away(edit board, leftovers, budget)
+  drain_partly(edit board, leftovers, budget)
 }
 
 // No move has been made, though the budget allows one.
@@ -146,7 +144,7 @@ fn movable_machines(board: Board, host: Int) -> List<Int> {
 
 // Sends all of the machines away, or else changes nothing and returns false. It ignores the budget,
 // so that a host that only lacks budget can be told from one that can't be emptied.
-fn try_all(edit board: Board, machines: [Int]) -> Bool {
+fn drain_all(edit board: Board, machines: [Int]) -> Bool {
   proved require every machine in machines { not is_pinned(board.fleet, machine) }
   claim board.continues(old board, Int.max_value())
   claim if result and not machines.is_empty() {
@@ -157,7 +155,7 @@ fn try_all(edit board: Board, machines: [Int]) -> Bool {
 
   start = board.moves.size
   for machine in machines {
-    if not send_away(edit board, machine) {
+    if not try_each_step(edit board, machine) {
       board.undo_to(start)
       return false
     }
@@ -166,27 +164,27 @@ fn try_all(edit board: Board, machines: [Int]) -> Bool {
   true
 }
 
-// Moves a machine by the least effort that works, or else changes nothing and returns false.
-fn send_away(edit board: Board, machine: Int) -> Bool {
+// Moves a machine by the first step that works, or else changes nothing and returns false.
+fn try_each_step(edit board: Board, machine: Int) -> Bool {
   proved require not is_pinned(board.fleet, machine)
   claim board.continues(old board, Int.max_value())
   claim result == (board.moves.size > old board.moves.size)
 
-  for effort in Effort.all {
-    if attempt(edit board, machine, effort, :whole_drain, Int.max_value()) { return true }
+  for step in Step.all {
+    if attempt(edit board, machine, step, :whole_drain, Int.max_value()) { return true }
   }
 
   false
 }
 
-// Sends away as many of the machines as it can, starting with those that take the least effort.
-fn send_some_away(edit board: Board, take machines: List<Int>, budget: Int) {
+// Sends away as many of the machines as it can, starting with those that take the cheapest step.
+fn drain_partly(edit board: Board, take machines: List<Int>, budget: Int) {
   proved require every machine in machines { not is_pinned(board.fleet, machine) }
   claim board.continues(old board, budget)
   claim if (old machines).is_empty() { board.moves == old board.moves }
   claim if is_stalled(old board, board, budget) { are_stuck(old board, old machines) }
 
-  for round, effort in Effort.all {
+  for round, step in Step.all {
     invariant board.continues(old board, budget)
     invariant every machine in machines { not is_pinned(board.fleet, machine) }
     invariant if (old machines).is_empty() {
@@ -209,11 +207,14 @@ fn send_some_away(edit board: Board, take machines: List<Int>, budget: Int) {
       }
 
       host = board.placement[machine]
-      is_worth_trying = effort is :direct or (failures.get(host) else 0) < max_failures
+      is_worth_trying = step is :direct or (failures.get(host) else 0) < max_failures
       dead_ends = board.dead_ends
-      if is_worth_trying and attempt(edit board, machine, effort, effort.task, budget) { continue }
-      if effort.depth > 0 {
-        board.stamina.waste(effort.task, board.dead_ends - dead_ends)
+      if is_worth_trying and attempt(edit board, machine, step, partial_task(step), budget) {
+        continue
+      }
+
+      if step.depth > 0 {
+        board.stamina.waste(partial_task(step), board.dead_ends - dead_ends)
       }
 
       stuck.push(machine)
@@ -229,16 +230,16 @@ spec fn are_stuck(board: Board, machines: [Int]) -> Bool {
 }
 
 // Moves a machine off its draining host, or else changes nothing and returns false.
-fn attempt(edit board: Board, machine: Int, effort: Effort, task: Task, budget: Int) -> Bool {
+fn attempt(edit board: Board, machine: Int, step: Step, task: Task, budget: Int) -> Bool {
   proved require not is_pinned(board.fleet, machine)
   claim board.continues(old board, budget)
   claim result == (board.moves.size > old board.moves.size)
-  claim if effort is :direct and is_stalled(old board, board, budget) {
+  claim if step is :direct and is_stalled(old board, board, budget) {
     (old board).has_no_place_for(machine)
   }
 
-  limit = if effort.max_moves is some(most) { min(board.moves.size + most, budget) } else { budget }
-  reach = Reach.of(board, task, limit, effort.depth) else return false
+  limit = step.limit(board.moves.size + 1, budget)
+  reach = Reach.of(board, task, limit, step.depth) else return false
   evict.send_away(edit board, machine, reach)
 }
 

@@ -6,12 +6,11 @@ import ./evict { Reach }
 import ./excess { Excess }
 import ./plan { adds_to_overload, is_pinned, no_move_helps, no_move_relieves }
 import ./stamina { Task }
+import ./steps { Step }
 
-const max_depth = 2
-
-// Plans with up to this many moves more than a host's fewest are tried in order of their length.
-// After those, any plan will do.
-const max_counted_detours = 2
+// The short ways to clear a host are tried in order of their length. After those, any will do.
+const clearing_steps: List<Step> = [:direct, :one_detour, :two_detours, :deep_detours]
+const easing_steps: List<Step> = [:direct, :many_detours]
 
 // How many moves a host's handicap can be worth.
 const max_delay = 4.0
@@ -46,15 +45,16 @@ type Job {
   host: Int,
   // The moves that it would take if there were room everywhere.
   fewest: Int,
-  // How many more the next attempt may use.
-  detours: Int = 0,
+  // How many of the clearing steps have failed. Each shows that it takes one more move.
+  failures: Int = 0,
   severity: F64,
   // It waits as if it took this many more moves.
   delay: F64,
 }
 
 fn is_sooner(a: Job, b: Job) -> Bool {
-  (a_moves, b_moves) = (F64(a.fewest + a.detours) + a.delay, F64(b.fewest + b.detours) + b.delay)
+  a_moves = F64(a.fewest + a.failures) + a.delay
+  b_moves = F64(b.fewest + b.failures) + b.delay
   if a_moves != b_moves { return a_moves < b_moves }
   if a.severity != b.severity { a.severity > b.severity } else { a.host < b.host }
 }
@@ -82,8 +82,8 @@ fn clear_hosts(edit board: Board, budget: Int) {
   while board.moves.size < budget and jobs.pop(is_sooner) is some(job) {
     invariant board.continues(old board, budget)
 
-    if not attempt(edit board, job, budget) and job.detours <= max_counted_detours {
-      jobs.push(Job { ..job, detours: job.detours + 1 }, is_sooner)
+    if not attempt(edit board, job, budget) and job.failures + 1 < clearing_steps.size {
+      jobs.push(Job { ..job, failures: job.failures + 1 }, is_sooner)
     }
   }
 }
@@ -92,16 +92,16 @@ fn attempt(edit board: Board, job: Job, budget: Int) -> Bool {
   proved require board.is_all_open()
   claim board.continues(old board, budget)
 
-  is_counted = job.detours <= max_counted_detours
-  limit = if is_counted { min(board.moves.size + job.fewest + job.detours, budget) } else { budget }
-  task: Task = if is_counted { :quick_cure } else { :any_cure }
+  step = clearing_steps[job.failures]
+  limit = step.limit(board.moves.size + job.fewest, budget)
+  task: Task = if step.max_detours is none { :any_cure } else { :quick_cure }
   dead_ends = board.dead_ends
-  for depth in 0..=min(job.detours, max_depth) {
+  for depth in 0..=step.depth {
     reach = Reach.of(board, task, limit, depth) else break
     if evict.clear(edit board, job.host, reach) { return true }
   }
 
-  if job.detours > 0 { board.stamina.waste(task, board.dead_ends - dead_ends) }
+  if step.depth > 0 { board.stamina.waste(task, board.dead_ends - dead_ends) }
   false
 }
 
@@ -129,8 +129,8 @@ fn ease_hosts(edit board: Board, budget: Int) {
   }
 
   overloaded.sort_by(((severity, _)) => -severity)
-  for depth in 0..2 {
-    invariant if depth > 0
+  for round, step in easing_steps {
+    invariant if round > 0
         and old board.moves.size == board.moves.size
         and board.moves.size < budget {
       no_move_helps(fleet, placement)
@@ -139,16 +139,16 @@ fn ease_hosts(edit board: Board, budget: Int) {
     for at, (_, host) in overloaded {
       invariant board.continues(old board, budget)
       invariant if old board.moves.size == board.moves.size and board.moves.size < budget {
-        (depth == 0 or no_move_helps(fleet, placement))
+        (round == 0 or no_move_helps(fleet, placement))
           and every done in overloaded[..at] { no_move_relieves(fleet, placement, done.1) }
       }
 
-      reach = Reach.of(board, :easing, budget, depth) else return
+      reach = Reach.of(board, :easing, budget, step.depth) else return
       (start, dead_ends) = (board.moves.size, board.dead_ends)
       board.set_closed(host, true)
       ease(edit board, host, reach)
       board.set_closed(host, false)
-      if depth > 0 and board.moves.size == start {
+      if step.depth > 0 and board.moves.size == start {
         board.stamina.waste(:easing, board.dead_ends - dead_ends)
       }
     }
