@@ -14,7 +14,6 @@ import ./plan {
 }
 import ./room { Room }
 import ./shortcuts
-import ./stamina { Stamina }
 
 pub data HostState {
   cpu: Room,
@@ -42,13 +41,10 @@ pub type Board {
   // These turn an amount of each resource into a share of all that the fleet has.
   pub readonly cpu_weight: F64,
   pub readonly memory_weight: F64,
-  // How often the search has found no place for a machine. Taking moves back doesn't lower this.
-  pub dead_ends: Int = 0,
-  // How many of those were met in finding out that a host is jammed.
-  pub jam_dead_ends: Int = 0,
+  // Some machine has fitted nowhere. Taking moves back doesn't change this.
+  pub readonly has_met_dead_end: Bool = false,
   // The board keeps these because a jam ends whenever its machine moves, or is moved back.
   pub readonly jams: Jams,
-  pub stamina: Stamina = Stamina.new(),
   pub readonly memberships: Memberships,
   // Each machine's position among its host's residents.
   seats: List<Int>,
@@ -216,6 +212,7 @@ pub fn Board.move(edit self, machine: Int, to: Int) {
 
 // Remembers that a machine fits nowhere.
 pub fn Board.note_stuck(edit self, machine: Int) {
+  @has_met_dead_end = true
   @jams.note_stuck(machine, @fleet.machines[machine], @placement[machine])
 }
 

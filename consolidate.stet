@@ -2,7 +2,8 @@
 
 import ./board { Board, stays_calm }
 import ./drain { drain_hosts, is_relieved_and_drained }
-import ./evict { Reach }
+import ./effort { Effort, Task }
+import ./evict
 import ./fleet { Fleet }
 import ./plan {
   Goal, Move, after_moves, frees_a_host, has_no_overload, has_nothing_to_drain, is_alone, is_pinned,
@@ -10,7 +11,6 @@ import ./plan {
 }
 import ./relief { relieve_hosts }
 import ./score { Score }
-import ./stamina { Task }
 import ./steps { Step }
 
 // The budget is just used up, or else no move would free a host.
@@ -34,7 +34,7 @@ table Order       | task: Task {
 
 // Empties as many hosts as it can. A large host with few machines is quick to empty, but filling it
 // may free more. So where the hosts differ in size, both orders are tried.
-pub fn consolidate_hosts(edit board: Board, budget: Int) {
+pub fn consolidate_hosts(edit board: Board, edit effort: Effort, budget: Int) {
   proved require board.is_all_open(),
     is_relieved_and_drained(board, budget),
     respects_calm(board.fleet, board.start, board.moves, :consolidate)
@@ -43,23 +43,19 @@ pub fn consolidate_hosts(edit board: Board, budget: Int) {
   claim respects_calm(board.fleet, board.start, board.moves, :consolidate)
 
   if not has_mixed_sizes(board) {
-    consolidate_in_order(edit board, budget, :fewest_machines)
+    consolidate_in_order(edit board, edit effort, budget, :fewest_machines)
     return
   }
 
   var filled = copy board
-  consolidate_in_order(edit board, budget, :fewest_machines)
-
-  // Both draw on one allowance, or every retry would pay for the loser again.
-  filled.stamina = board.stamina
-  consolidate_in_order(edit filled, budget, :smallest_hosts)
-  board.stamina = filled.stamina
+  consolidate_in_order(edit board, edit effort, budget, :fewest_machines)
+  consolidate_in_order(edit filled, edit effort, budget, :smallest_hosts)
   if Score.of(filled, :consolidate).beats(Score.of(board, :consolidate)) { board = filled }
 }
 
 // Empties hosts, each of which may give an overload or a drain the room that it lacked. This ends,
 // since emptying a host adds neither to the total overload nor to a draining host.
-fn consolidate_in_order(edit board: Board, budget: Int, order: Order) {
+fn consolidate_in_order(edit board: Board, edit effort: Effort, budget: Int, order: Order) {
   proved require board.is_all_open(),
     is_relieved_and_drained(board, budget),
     respects_calm(board.fleet, board.start, board.moves, :consolidate)
@@ -71,22 +67,26 @@ fn consolidate_in_order(edit board: Board, budget: Int, order: Order) {
     invariant respects_calm(board.fleet, board.start, board.moves, :consolidate)
 
     before = board.moves.size
-    if order is :smallest_hosts { fill_larger_hosts(edit board, budget) }
-    if board.moves.size == before { empty_hosts(edit board, order.task, :direct, budget) }
+    if order is :smallest_hosts { fill_larger_hosts(edit board, edit effort, budget) }
+    if board.moves.size == before {
+      empty_hosts(edit board, edit effort, order.task, :direct, budget)
+    }
 
-    if board.moves.size == before { empty_hosts(edit board, order.task, :many_detours, budget) }
+    if board.moves.size == before {
+      empty_hosts(edit board, edit effort, order.task, :many_detours, budget)
+    }
 
     if board.moves.size == before { return }
     prove respects_calm(board.fleet, board.start, board.moves, :consolidate)
     board.take_shortcuts()
     proof stays_calm(board)
-    relieve_hosts(edit board, budget)
-    drain_hosts(edit board, budget)
+    relieve_hosts(edit board, edit effort, budget)
+    drain_hosts(edit board, edit effort, budget)
   }
 }
 
 // Tries the hosts with the fewest machines first. Each is emptied wholly or left as it is.
-fn empty_hosts(edit board: Board, task: Task, step: Step, budget: Int) {
+fn empty_hosts(edit board: Board, edit effort: Effort, task: Task, step: Step, budget: Int) {
   proved require board.is_all_open()
   claim board.extends(old board, budget) and board.is_all_open()
   claim consolidates(old board, board)
@@ -102,7 +102,9 @@ fn empty_hosts(edit board: Board, task: Task, step: Step, budget: Int) {
   candidates = list_candidates(board)
   for at, host in candidates {
     invariant board.extends(old board, budget)
-    invariant if board.moves.size == old board.moves.size and board.moves.size < budget {
+    invariant if step is :direct
+        and board.moves.size == old board.moves.size
+        and board.moves.size < budget {
       (every each in placement { board.is_open(each) })
         and every done in candidates[..at] { takes_more_than_a_move(fleet, placement, done) }
     }
@@ -111,11 +113,7 @@ fn empty_hosts(edit board: Board, task: Task, step: Step, budget: Int) {
       if board.is_open(each) { (old board.placement).has(each) }
     }
 
-    reach = Reach.of(board, task, budget, step.depth) else break
-    dead_ends = board.dead_ends
-    if not try_to_empty(edit board, host, reach) and step.depth > 0 {
-      board.stamina.waste(task, board.dead_ends - dead_ends)
-    }
+    _ = try_to_empty(edit board, edit effort, host, task, step, budget)
   }
 
   prove if step is :direct
@@ -129,7 +127,7 @@ fn empty_hosts(edit board: Board, task: Task, step: Step, budget: Int) {
 }
 
 // Tries the smallest hosts first, and only sends their machines to larger ones.
-fn fill_larger_hosts(edit board: Board, budget: Int) {
+fn fill_larger_hosts(edit board: Board, edit effort: Effort, budget: Int) {
   proved require board.is_all_open()
   claim board.extends(old board, budget) and board.is_all_open()
   claim consolidates(old board, board)
@@ -151,10 +149,11 @@ fn fill_larger_hosts(edit board: Board, budget: Int) {
     }
 
     if larger.is_empty() { break }
-    reach = Reach.of(board, :filling, budget, depth: 0) else break
 
     // A failed attempt opens the host again, and it's too small for those that follow.
-    if not try_to_empty(edit board, host, reach) { board.set_closed(host, true) }
+    if not try_to_empty(edit board, edit effort, host, :filling, :direct, budget) {
+      board.set_closed(host, true)
+    }
   }
 
   board.open_all()
@@ -240,12 +239,23 @@ spec fn holds_no_pinned(board: Board, host: Int) -> Bool {
 }
 
 // Empties a host and leaves it closed, or else makes no move and returns false.
-fn try_to_empty(edit board: Board, host: Int, reach: Reach) -> Bool {
+fn try_to_empty(
+  edit board: Board,
+  edit effort: Effort,
+  host: Int,
+  task: Task,
+  step: Step,
+  budget: Int,
+) -> Bool {
   proved require holds_no_pinned(board, host)
-  claim board.extends(old board, reach.limit)
+  claim board.extends(old board, budget)
   claim if result { not board.placement.has(host) } else { board.moves == old board.moves }
 
-  claim if not result and board.moves.size < reach.limit { is_last_machine_stuck(old board, host) }
+  claim if not result
+      and board.moves.size < budget
+      and (step is :direct or not (old effort).is_tired(task)) {
+    is_last_machine_stuck(old board, host)
+  }
 
   // Other closed hosts stay closed, and get nothing.
   claim every other in 0..board.hosts.size {
@@ -260,14 +270,17 @@ fn try_to_empty(edit board: Board, host: Int, reach: Reach) -> Bool {
     home == (old board.placement)[machine] or (old board).is_open(home)
   }
 
-  start = board.moves.size
-  leaving = board.hosts[host].residents.sorted_by(machine => -board.bulk(machine))
-  if leaving.size > reach.limit - start { return false }
+  effort.run_trial(task, trial => {
+    reach = trial.begin_attempt(budget, step.depth) else return false
+    start = board.moves.size
+    leaving = board.hosts[host].residents.sorted_by(machine => -board.bulk(machine))
+    if leaving.size > budget - start { return false }
 
-  board.set_closed(host, true)
-  if evict.send_all_away(edit board, leaving, reach) { return true }
+    board.set_closed(host, true)
+    if evict.send_all_away(edit board, edit trial, leaving, reach) { return true }
 
-  board.undo_to(start)
-  board.set_closed(host, false)
-  false
+    board.undo_to(start)
+    board.set_closed(host, false)
+    false
+  })
 }

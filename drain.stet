@@ -1,16 +1,12 @@
 // Moves machines off the draining hosts, and lists those that are empty.
 
 import ./board { Board, stays_calm }
-import ./evict { Reach }
+import ./effort { Effort, Task, Trial, max_drain_failures }
+import ./evict
 import ./fleet { Fleet, is_well_formed }
 import ./plan { has_nothing_to_drain, is_draining, is_pinned, lists_drained, no_move_drains }
 import ./relief { is_relieved, relieve_hosts }
-import ./stamina { Task }
 import ./steps { Step }
-
-// Making room reads all of a destination's machines, so trying it for each of a crowd that's stuck
-// would be quadratic. A step is given up for a host once it has failed this many times.
-const max_failures = 100
 
 // What each step counts as, on a host that isn't being emptied whole.
 table partial_task(step: Step) -> Task {
@@ -28,7 +24,7 @@ pub spec fn is_relieved_and_drained(board: Board, budget: Int) -> Bool {
 
 // Empties the draining hosts. Making room for their machines may also make some for an overload.
 // This ends, since each round takes a machine off a draining host, and none ever goes to one.
-pub fn drain_hosts(edit board: Board, budget: Int) {
+pub fn drain_hosts(edit board: Board, edit effort: Effort, budget: Int) {
   proved require board.is_all_open(), is_relieved(board, budget)
   claim board.is_set_up_like(old board) and is_relieved_and_drained(board, budget)
   claim if has_nothing_to_drain(board.fleet, board.start) { board.moves == old board.moves }
@@ -38,10 +34,10 @@ pub fn drain_hosts(edit board: Board, budget: Int) {
 
     proof stays_calm(board)
     before = board.moves.size
-    drain_quickest_first(edit board, budget)
+    drain_quickest_first(edit board, edit effort, budget)
     if board.moves.size == before { return }
     board.take_shortcuts()
-    relieve_hosts(edit board, budget)
+    relieve_hosts(edit board, edit effort, budget)
   }
 }
 
@@ -55,7 +51,7 @@ fn is_sooner(a: Job, b: Job) -> Bool {
 }
 
 // Starts with the hosts that take the fewest moves to empty, and ends with those that can't be.
-fn drain_quickest_first(edit board: Board, budget: Int) {
+fn drain_quickest_first(edit board: Board, edit effort: Effort, budget: Int) {
   proved require board.is_all_open()
   claim board.continues(old board, budget)
   claim if is_stalled(old board, board, budget) { no_move_drains(board.fleet, board.placement) }
@@ -87,31 +83,24 @@ fn drain_quickest_first(edit board: Board, budget: Int) {
       overlooks_none(old board, jobs.items(), leftovers)
     }
 
-    (start, dead_ends) = (board.moves.size, board.dead_ends)
     leaving = movable_machines(board, job.host)
     has_pinned = leaving.size < board.hosts[job.host].residents.size
-    if has_pinned or not drain_all(edit board, leaving) {
-      board.stamina.waste(:whole_drain, board.dead_ends - dead_ends)
+    if has_pinned {
       leftovers.append(leaving)
       continue
     }
 
     // A job only goes back with more moves than it had, so this ends.
-    moves = board.moves.size - start
-    if jobs.peek() is some(next)
-        and next.moves < moves
-        and not board.stamina.is_tired(:quick_drain) {
-      board.stamina.waste(:quick_drain, board.dead_ends - dead_ends)
-      board.undo_to(start)
-      jobs.push(Job { ..job, moves }, is_sooner)
-    } else if board.moves.size > budget {
-      board.stamina.waste(:whole_drain, board.dead_ends - dead_ends)
-      board.undo_to(start)
-      drain_partly(edit board, leaving, budget)
+    next_moves = jobs.peek().map(next => next.moves)
+    match drain_wholly(edit board, edit effort, leaving, next_moves, budget) {
+      :drained => {}
+      :postponed(moves) => jobs.push(Job { ..job, moves }, is_sooner)
+      :over_budget => drain_partly(edit board, edit effort, leaving, budget)
+      :stuck => leftovers.append(leaving)
     }
   }
 
-  drain_partly(edit board, leftovers, budget)
+  drain_partly(edit board, edit effort, leftovers, budget)
 }
 
 // No move has been made, though the budget allows one.
@@ -142,9 +131,53 @@ fn movable_machines(board: Board, host: Int) -> List<Int> {
     .sorted_by(machine => -board.bulk(machine))
 }
 
+type Outcome =
+  | drained
+  // It would take this many moves, and another host may take fewer.
+  | postponed(Int)
+  | over_budget
+  | stuck
+
+// Sends all of a host's machines away, or else changes nothing and says why. `next_moves` is what
+// the next host in line is thought to take.
+fn drain_wholly(
+  edit board: Board,
+  edit effort: Effort,
+  machines: [Int],
+  next_moves: Int?,
+  budget: Int,
+) -> Outcome {
+  proved require every machine in machines { not is_pinned(board.fleet, machine) }
+  claim board.continues(old board, budget)
+  claim if result is :drained and not machines.is_empty() {
+    board.moves.size > old board.moves.size
+  } else {
+    board.moves == old board.moves
+  }
+
+  start = board.moves.size
+  may_postpone = not effort.is_tired(:quick_drain)
+  var outcome = Outcome.stuck
+  is_kept = effort.run_trial(:whole_drain, trial => {
+    if not drain_all(edit board, edit trial, machines) { return false }
+    moves = board.moves.size - start
+    if may_postpone and next_moves is some(fewer) and fewer < moves {
+      trial.charge_to(:quick_drain)
+      outcome = :postponed(moves)
+    } else {
+      outcome = if board.moves.size > budget { :over_budget } else { :drained }
+    }
+
+    outcome is :drained
+  })
+
+  if not is_kept { board.undo_to(start) }
+  outcome
+}
+
 // Sends all of the machines away, or else changes nothing and returns false. It ignores the budget,
 // so that a host that only lacks budget can be told from one that can't be emptied.
-fn drain_all(edit board: Board, machines: [Int]) -> Bool {
+fn drain_all(edit board: Board, edit trial: Trial, machines: [Int]) -> Bool {
   proved require every machine in machines { not is_pinned(board.fleet, machine) }
   claim board.continues(old board, Int.max_value())
   claim if result and not machines.is_empty() {
@@ -155,7 +188,7 @@ fn drain_all(edit board: Board, machines: [Int]) -> Bool {
 
   start = board.moves.size
   for machine in machines {
-    if not try_each_step(edit board, machine) {
+    if not try_each_step(edit board, edit trial, machine) {
       board.undo_to(start)
       return false
     }
@@ -165,20 +198,20 @@ fn drain_all(edit board: Board, machines: [Int]) -> Bool {
 }
 
 // Moves a machine by the first step that works, or else changes nothing and returns false.
-fn try_each_step(edit board: Board, machine: Int) -> Bool {
+fn try_each_step(edit board: Board, edit trial: Trial, machine: Int) -> Bool {
   proved require not is_pinned(board.fleet, machine)
   claim board.continues(old board, Int.max_value())
   claim result == (board.moves.size > old board.moves.size)
 
   for step in Step.all {
-    if attempt(edit board, machine, step, :whole_drain, Int.max_value()) { return true }
+    if attempt(edit board, edit trial, machine, step, Int.max_value()) { return true }
   }
 
   false
 }
 
 // Sends away as many of the machines as it can, starting with those that take the cheapest step.
-fn drain_partly(edit board: Board, take machines: List<Int>, budget: Int) {
+fn drain_partly(edit board: Board, edit effort: Effort, take machines: List<Int>, budget: Int) {
   proved require every machine in machines { not is_pinned(board.fleet, machine) }
   claim board.continues(old board, budget)
   claim if (old machines).is_empty() { board.moves == old board.moves }
@@ -207,16 +240,12 @@ fn drain_partly(edit board: Board, take machines: List<Int>, budget: Int) {
       }
 
       host = board.placement[machine]
-      is_worth_trying = step is :direct or (failures.get(host) else 0) < max_failures
-      dead_ends = board.dead_ends
-      if is_worth_trying and attempt(edit board, machine, step, partial_task(step), budget) {
-        continue
-      }
+      is_worth_trying = step is :direct or (failures.get(host) else 0) < max_drain_failures
+      has_left = is_worth_trying and effort.run_trial(partial_task(step), trial => {
+        attempt(edit board, edit trial, machine, step, budget)
+      })
 
-      if step.depth > 0 {
-        board.stamina.waste(partial_task(step), board.dead_ends - dead_ends)
-      }
-
+      if has_left { continue }
       stuck.push(machine)
       failures.increment(host)
     }
@@ -230,7 +259,7 @@ spec fn are_stuck(board: Board, machines: [Int]) -> Bool {
 }
 
 // Moves a machine off its draining host, or else changes nothing and returns false.
-fn attempt(edit board: Board, machine: Int, step: Step, task: Task, budget: Int) -> Bool {
+fn attempt(edit board: Board, edit trial: Trial, machine: Int, step: Step, budget: Int) -> Bool {
   proved require not is_pinned(board.fleet, machine)
   claim board.continues(old board, budget)
   claim result == (board.moves.size > old board.moves.size)
@@ -239,8 +268,8 @@ fn attempt(edit board: Board, machine: Int, step: Step, task: Task, budget: Int)
   }
 
   limit = step.limit(board.moves.size + 1, budget)
-  reach = Reach.of(board, task, limit, step.depth) else return false
-  evict.send_away(edit board, machine, reach)
+  reach = trial.begin_attempt(limit, step.depth) else return false
+  evict.send_away(edit board, edit trial, machine, reach)
 }
 
 // The controller powers these hosts off, so this reads the placement and not the search's board.

@@ -5,61 +5,25 @@
 
 import ./board { Board }
 import ./cover
+import ./effort { Reach, Trial, breadth }
 import ./excess { Excess }
 import ./plan { is_pinned, may_go }
 import ./prospects { is_jammed, nearest_hosts, needs_more_moves }
-import ./stamina { Task }
-
-// How many hosts are considered for making room.
-const breadth = 12
-
-// How many dead ends one attempt may meet.
-const patience = 200
-
-// Choosing among this many machines is about as much work as a dead end, and counts as one.
-const offers_per_dead_end = 100
-
-// How far one attempt may go.
-pub type Reach {
-  // The most moves that the board may have afterward.
-  pub readonly limit: Int,
-  // How many times over a machine may displace others. With 0 it only goes where there's room.
-  depth: Int,
-  // Where its patience ends, and where its task's stamina would.
-  max_setbacks: Int,
-  max_dead_ends: Int,
-}
-
-// Returns none if the attempt would make room, and the task has tired of that.
-pub fn Reach.of(board: Board, task: Task, limit: Int, depth: Int) -> Reach? {
-  if depth > 0 and board.stamina.is_tired(task) { return none }
-  Reach {
-    limit,
-    depth,
-    max_setbacks: setbacks(board) + patience,
-    max_dead_ends: board.dead_ends + board.stamina.left(task),
-  }
-}
-
-pub fn Reach.is_spent(self, board: Board) -> Bool { setbacks(board) >= @max_setbacks }
-
-// The dead ends that count against patience. Those that find a jam don't, or enough jammed hosts
-// would keep every attempt from reaching the others.
-fn setbacks(board: Board) -> Int { board.dead_ends - board.jam_dead_ends }
 
 // Ends all of a host's overloads, or else changes nothing and returns false.
-pub fn clear(edit board: Board, host: Int, reach: Reach) -> Bool {
+pub fn clear(edit board: Board, edit trial: Trial, host: Int, reach: Reach) -> Bool {
   proved require board.is_all_open()
   claim board.continues(old board, reach.limit)
 
   board.set_closed(host, true)
-  var is_clear = shed(edit board, Excess.of(board, host), reach)
+  var is_clear = shed(edit board, edit trial, Excess.of(board, host), reach)
 
   // On a crowded host, patience can run out before the machines that could leave have been tried.
-  if not is_clear and reach.depth == 0 and reach.is_spent(board) {
+  if not is_clear and reach.depth == 0 and trial.is_out_of_patience() {
     var excess = Excess.of(board, host)
     excess.rule_out(excess.stuck_machines(board))
-    is_clear = shed(edit board, excess, Reach { ..reach, max_setbacks: setbacks(board) + patience })
+    trial.restart_attempt()
+    is_clear = shed(edit board, edit trial, excess, reach)
   }
 
   board.set_closed(host, false)
@@ -67,7 +31,7 @@ pub fn clear(edit board: Board, host: Int, reach: Reach) -> Bool {
 }
 
 // Sends away enough machines to meet a closed host's needs, or else changes nothing.
-fn shed(edit board: Board, take excess: Excess, reach: Reach) -> Bool {
+fn shed(edit board: Board, edit trial: Trial, take excess: Excess, reach: Reach) -> Bool {
   proved require excess.spares_pinned(board.fleet)
   claim board.continues(old board, reach.limit)
   claim result or board.moves == old board.moves
@@ -83,13 +47,15 @@ fn shed(edit board: Board, take excess: Excess, reach: Reach) -> Bool {
 
       // A move is set aside for each machine that has yet to leave.
       limit = reach.limit - (leaving.size - 1 - at)
-      if not send_away(edit board, machine, Reach { ..reach, limit }) { stuck.add(machine) }
+      if not send_away(edit board, edit trial, machine, Reach { ..reach, limit }) {
+        stuck.add(machine)
+      }
     }
 
     if stuck.is_empty() { return true }
     board.undo_to(start)
-    board.dead_ends += excess.offers.size / offers_per_dead_end
-    if reach.is_spent(board) { break }
+    trial.note_failed_choice(excess.offers.size)
+    if trial.is_out_of_patience() { break }
     excess.rule_out(stuck)
   }
 
@@ -102,7 +68,7 @@ spec fn has_left(board: Board, machine: Int) -> Bool {
 }
 
 // Moves a machine off its closed or draining host, or else changes nothing and returns false.
-pub fn send_away(edit board: Board, machine: Int, reach: Reach) -> Bool {
+pub fn send_away(edit board: Board, edit trial: Trial, machine: Int, reach: Reach) -> Bool {
   proved require not is_pinned(board.fleet, machine)
   claim board.continues(old board, reach.limit)
   claim result or board.moves == old board.moves
@@ -118,18 +84,18 @@ pub fn send_away(edit board: Board, machine: Int, reach: Reach) -> Bool {
     return true
   }
 
-  board.dead_ends += 1
+  trial.note_dead_end()
   board.note_stuck(machine)
-  if reach.depth == 0 or reach.limit - board.moves.size < 2 or reach.is_spent(board) {
+  if reach.depth == 0 or reach.limit - board.moves.size < 2 or trial.is_out_of_patience() {
     return false
   }
 
-  displace_others(edit board, machine, reach)
+  displace_others(edit board, edit trial, machine, reach)
 }
 
 // Makes room for a machine and moves it there, or else changes nothing and returns false. A host
 // that turns out to be jammed gives its place among the likeliest to another.
-fn displace_others(edit board: Board, machine: Int, reach: Reach) -> Bool {
+fn displace_others(edit board: Board, edit trial: Trial, machine: Int, reach: Reach) -> Bool {
   proved require board.moves.size < reach.limit
   claim board.continues(old board, reach.limit)
   claim result or board.moves == old board.moves
@@ -142,20 +108,20 @@ fn displace_others(edit board: Board, machine: Int, reach: Reach) -> Bool {
 
     var has_found_jam = false
     for host in nearest_hosts(board, machine, breadth, reach.depth) {
-      (before, was_jammed) = (board.dead_ends, is_jammed(board, host, machine, reach.depth))
-      if make_room(edit board, host, machine, reach) {
+      (before, was_jammed) = (trial.dead_ends, is_jammed(board, host, machine, reach.depth))
+      if make_room(edit board, edit trial, host, machine, reach) {
         board.move(machine, host)
         board.note_settled(machine)
         return true
       }
 
-      board.dead_ends += 1
+      trial.note_dead_end()
       if not was_jammed and is_jammed(board, host, machine, reach.depth) {
-        board.jam_dead_ends += board.dead_ends - before
+        trial.excuse_since(before)
         has_found_jam = true
       }
 
-      if reach.is_spent(board) or board.dead_ends >= reach.max_dead_ends { return false }
+      if trial.is_out_of_patience() or trial.is_out_of_allowance() { return false }
     }
 
     if not has_found_jam { return false }
@@ -163,7 +129,7 @@ fn displace_others(edit board: Board, machine: Int, reach: Reach) -> Bool {
 }
 
 // Stops at the first machine that can't leave, and returns false without taking any move back.
-pub fn send_all_away(edit board: Board, machines: [Int], reach: Reach) -> Bool {
+pub fn send_all_away(edit board: Board, edit trial: Trial, machines: [Int], reach: Reach) -> Bool {
   proved require every machine in machines { not is_pinned(board.fleet, machine) }
   claim board.continues(old board, reach.limit)
   claim if result {
@@ -177,7 +143,7 @@ pub fn send_all_away(edit board: Board, machines: [Int], reach: Reach) -> Bool {
   for at, machine in machines {
     invariant if at == 0 { board.moves == old board.moves }
 
-    if not send_away(edit board, machine, reach) { return false }
+    if not send_away(edit board, edit trial, machine, reach) { return false }
   }
 
   true
@@ -185,7 +151,7 @@ pub fn send_all_away(edit board: Board, machines: [Int], reach: Reach) -> Bool {
 
 // Sends away whatever keeps a host from taking a guest, or else changes nothing and returns false.
 // The reach is the guest's, and one move of it is left for the guest to make.
-fn make_room(edit board: Board, host: Int, guest: Int, reach: Reach) -> Bool {
+fn make_room(edit board: Board, edit trial: Trial, host: Int, guest: Int, reach: Reach) -> Bool {
   proved require board.is_open(host)
   claim board.continues(old board, reach.limit - 1)
   claim if result {
@@ -203,8 +169,8 @@ fn make_room(edit board: Board, host: Int, guest: Int, reach: Reach) -> Bool {
   board.set_closed(host, true)
 
   // The machines to shed are chosen by code that isn't proved, so the board has the last word.
-  has_room = send_all_away(edit board, rivals, inner)
-    and shed(edit board, excess_for(board, host, guest, reach.depth), inner)
+  has_room = send_all_away(edit board, edit trial, rivals, inner)
+    and shed(edit board, edit trial, excess_for(board, host, guest, reach.depth), inner)
     and board.allows(guest, host)
   board.set_closed(host, false)
   if not has_room { board.undo_to(start) }

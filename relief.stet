@@ -2,10 +2,10 @@
 
 import ./board { Board }
 import ./cover
-import ./evict { Reach }
+import ./effort { Effort, Reach, Task, Trial }
+import ./evict
 import ./excess { Excess }
 import ./plan { adds_to_overload, is_pinned, no_move_helps, no_move_relieves }
-import ./stamina { Task }
 import ./steps { Step }
 
 // The short ways to clear a host are tried in order of their length. After those, any will do.
@@ -23,7 +23,7 @@ pub spec fn is_relieved(board: Board, budget: Int) -> Bool {
 
 // Ends or lessens the overloads, in rounds, as each gain may open the way to another. This ends,
 // since a gain lowers the total overload.
-pub fn relieve_hosts(edit board: Board, budget: Int) {
+pub fn relieve_hosts(edit board: Board, edit effort: Effort, budget: Int) {
   proved require board.is_all_open(), board.moves.size <= budget
   claim board.is_set_up_like(old board) and is_relieved(board, budget)
   claim if (old board).is_calm() { board.moves == old board.moves }
@@ -33,8 +33,8 @@ pub fn relieve_hosts(edit board: Board, budget: Int) {
     invariant if (old board).is_calm() { board.moves == old board.moves }
 
     before = board.moves.size
-    clear_hosts(edit board, budget)
-    if board.moves.size == before { ease_hosts(edit board, budget) }
+    clear_hosts(edit board, edit effort, budget)
+    if board.moves.size == before { ease_hosts(edit board, edit effort, budget) }
     if board.moves.size == before { return }
     board.take_shortcuts()
   }
@@ -60,7 +60,7 @@ fn is_sooner(a: Job, b: Job) -> Bool {
 }
 
 // Clears as many hosts as it can, starting with those that take the fewest moves.
-fn clear_hosts(edit board: Board, budget: Int) {
+fn clear_hosts(edit board: Board, edit effort: Effort, budget: Int) {
   proved require board.is_all_open()
   claim board.continues(old board, budget)
   claim if (old board).is_calm() { board.moves == old board.moves }
@@ -82,31 +82,32 @@ fn clear_hosts(edit board: Board, budget: Int) {
   while board.moves.size < budget and jobs.pop(is_sooner) is some(job) {
     invariant board.continues(old board, budget)
 
-    if not attempt(edit board, job, budget) and job.failures + 1 < clearing_steps.size {
+    if not try_to_clear(edit board, edit effort, job, budget)
+        and job.failures + 1 < clearing_steps.size {
       jobs.push(Job { ..job, failures: job.failures + 1 }, is_sooner)
     }
   }
 }
 
-fn attempt(edit board: Board, job: Job, budget: Int) -> Bool {
+fn try_to_clear(edit board: Board, edit effort: Effort, job: Job, budget: Int) -> Bool {
   proved require board.is_all_open()
   claim board.continues(old board, budget)
 
   step = clearing_steps[job.failures]
   limit = step.limit(board.moves.size + job.fewest, budget)
-  task: Task = if step.max_detours is none { :any_cure } else { :quick_cure }
-  dead_ends = board.dead_ends
-  for depth in 0..=step.depth {
-    reach = Reach.of(board, task, limit, depth) else break
-    if evict.clear(edit board, job.host, reach) { return true }
-  }
+  task: Task = if step.max_detours is none { :any_clearing } else { :quick_clearing }
+  effort.run_trial(task, trial => {
+    for depth in 0..=step.depth {
+      reach = trial.begin_attempt(limit, depth) else break
+      if evict.clear(edit board, edit trial, job.host, reach) { return true }
+    }
 
-  if step.depth > 0 { board.stamina.waste(task, board.dead_ends - dead_ends) }
-  false
+    false
+  })
 }
 
 // Lessens the overloads that can't be ended, starting with the worst host.
-fn ease_hosts(edit board: Board, budget: Int) {
+fn ease_hosts(edit board: Board, edit effort: Effort, budget: Int) {
   proved require board.is_all_open()
   claim board.continues(old board, budget)
   claim if old board.moves.size == board.moves.size and board.moves.size < budget {
@@ -143,20 +144,20 @@ fn ease_hosts(edit board: Board, budget: Int) {
           and every done in overloaded[..at] { no_move_relieves(fleet, placement, done.1) }
       }
 
-      reach = Reach.of(board, :easing, budget, step.depth) else return
-      (start, dead_ends) = (board.moves.size, board.dead_ends)
-      board.set_closed(host, true)
-      ease(edit board, host, reach)
-      board.set_closed(host, false)
-      if step.depth > 0 and board.moves.size == start {
-        board.stamina.waste(:easing, board.dead_ends - dead_ends)
-      }
+      _ = effort.run_trial(:easing, trial => {
+        reach = trial.begin_attempt(budget, step.depth) else return false
+        start = board.moves.size
+        board.set_closed(host, true)
+        ease(edit board, edit trial, host, reach)
+        board.set_closed(host, false)
+        board.moves.size > start
+      })
     }
   }
 }
 
-// Every machine that would help is offered a direct move, even once the reach is spent.
-fn ease(edit board: Board, host: Int, reach: Reach) {
+// Every machine that would help is offered a direct move, even once patience has run out.
+fn ease(edit board: Board, edit trial: Trial, host: Int, reach: Reach) {
   proved require every other in 0..board.hosts.size { other == host or board.is_open(other) }
   claim board.continues(old board, reach.limit)
   claim if old board.moves.size == board.moves.size and board.moves.size < reach.limit {
@@ -179,14 +180,14 @@ fn ease(edit board: Board, host: Int, reach: Reach) {
         are_stuck(old board, stuck) and overlooks_none(old board, host, excess, stuck)
       }
 
-      if not evict.send_away(edit board, machine, reach) { stuck.add(machine) }
+      if not evict.send_away(edit board, edit trial, machine, reach) { stuck.add(machine) }
     }
 
     if board.moves.size > before { excess = Excess.of(board, host) }
     excess.rule_out(stuck)
 
     // Finding the rest out one choice at a time would be quadratic on a host with many machines.
-    if reach.is_spent(board) {
+    if trial.is_out_of_patience() {
       stuck.add_all(excess.stuck_machines(board))
       excess.rule_out(stuck)
     }

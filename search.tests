@@ -39,8 +39,8 @@ test "a first choice that leaves another host stuck is reconsidered" {
   // The less bulky machine 3 would clear host 1, but would leave it no room for machine 1.
   machines = [pinned([7]), using([6]), using([8]), using([4])]
   fleet = Fleet { machines, hosts: hosts_of([8, 10, 8]), apart: [[1, 2]] }
-  var board = Board.new(fleet, [0, 0, 1, 1])
-  relieve_hosts(edit board, 9)
+  var board = Board.new(fleet, [0, 0, 1, 1]), effort = Effort.new()
+  relieve_hosts(edit board, edit effort, 9)
   expect Score.of(board, :relieve).overloaded_hosts == 1
   expect propose(fleet, [0, 0, 1, 1], 9) == [move(2, 1, 2), move(1, 0, 1)]
 }
