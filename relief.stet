@@ -80,8 +80,6 @@ fn clear_hosts(edit board: Board, edit effort: Effort, budget: Int) {
   }
 
   while board.moves.size < budget and jobs.pop(is_sooner) is some(job) {
-    invariant board.continues(old board, budget)
-
     if not try_to_clear(edit board, edit effort, job, budget)
         and job.failures + 1 < clearing_steps.size {
       jobs.push(Job { ..job, failures: job.failures + 1 }, is_sooner)

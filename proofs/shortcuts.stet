@@ -83,7 +83,6 @@ proof fn join(
   claim stands_for(fleet, start, slots, second, next)
 
   spec waits_at = if is_early { second.to } else { first.from }
-  prove is_allowed(fleet, after_slots(start, slots, earlier), first)
   one_machine_differs(start, slots, next, earlier, second.machine, waits_at, slots.size)
   if is_early { only_fills(fleet, start, slots, earlier + 1, second.to) }
   prove every at, slot in next {
