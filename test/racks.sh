@@ -12,4 +12,4 @@ cp hosts/go/sample/*.go "$copy/sample"
 
 stet build peaks.stet --lib c -o "$copy/peaks/lib"
 cd "$copy"
-go test -count=1 -run 'TestRacks|TestStamina' ./peaks "$@"
+go test -count=1 -run 'TestRacks|TestEffort' ./peaks "$@"

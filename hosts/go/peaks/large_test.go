@@ -10,100 +10,6 @@ import (
 	"example.com/peaks/sample"
 )
 
-// overloadsOn sums one host's machines afresh.
-func overloadsOn(fleet peaks.Fleet, host int, residents map[int]bool) (found []peaks.Overload) {
-	hours := len(fleet.Machines[0].CPU)
-	cpu, memory := make([]int64, hours), make([]int64, hours)
-	for machine := range residents {
-		for hour := range hours {
-			cpu[hour] += int64(fleet.Machines[machine].CPU[hour])
-			memory[hour] += int64(fleet.Machines[machine].Memory[hour])
-		}
-	}
-	note := func(hour int, resource peaks.Resource, load int64, capacity uint32) {
-		if load > int64(capacity) {
-			found = append(found, peaks.Overload{Host: host, Hour: hour, Resource: resource, Load: load, Capacity: int64(capacity)})
-		}
-	}
-	for hour := range hours {
-		note(hour, peaks.CPU, cpu[hour], fleet.Hosts[host].CPU)
-		note(hour, peaks.Memory, memory[hour], fleet.Hosts[host].Memory)
-	}
-	return found
-}
-
-func residentsOf(fleet peaks.Fleet, placement []int) []map[int]bool {
-	residents := make([]map[int]bool, len(fleet.Hosts))
-	for host := range residents {
-		residents[host] = map[int]bool{}
-	}
-	for machine, host := range placement {
-		residents[host][machine] = true
-	}
-	return residents
-}
-
-func groupsOf(fleet peaks.Fleet) map[int][][]int {
-	groups := map[int][][]int{}
-	for _, group := range fleet.Apart {
-		for _, member := range group {
-			groups[member] = append(groups[member], group)
-		}
-	}
-	return groups
-}
-
-// planAndAudit asks for a plan, carries it out as a controller would, and checks every rule.
-func planAndAudit(t *testing.T, fleet peaks.Fleet, placement []int, options peaks.Options) peaks.Plan {
-	t.Helper()
-	residents, groups := residentsOf(fleet, placement), groupsOf(fleet)
-	plan, err := peaks.Rebalance(fleet, placement, options)
-	if err != nil || len(plan.Moves) > options.Budget {
-		t.Fatalf("got %d moves and %v", len(plan.Moves), err)
-	}
-	for _, move := range plan.Moves {
-		if fleet.Machines[move.Machine].Pinned || !residents[move.From][move.Machine] {
-			t.Fatalf("%+v takes a machine that's pinned or elsewhere", move)
-		}
-		if fleet.Hosts[move.To].Drain {
-			t.Fatalf("%+v goes to a marked host", move)
-		}
-		for _, group := range groups[move.Machine] {
-			if slices.ContainsFunc(group, func(other int) bool { return residents[move.To][other] }) {
-				t.Fatalf("%+v brings rivals together", move)
-			}
-		}
-		delete(residents[move.From], move.Machine)
-		residents[move.To][move.Machine] = true
-		if overloadsOn(fleet, move.To, residents[move.To]) != nil {
-			t.Fatalf("%+v overloads its destination", move)
-		}
-	}
-
-	for machine, host := range placement {
-		if !residents[host][machine] {
-			t.Fatalf("the moves don't put machine %d on host %d", machine, host)
-		}
-	}
-	var remaining []peaks.Overload
-	var drained []int
-	for host, each := range fleet.Hosts {
-		remaining = append(remaining, overloadsOn(fleet, host, residents[host])...)
-		if each.Drain && len(residents[host]) == 0 {
-			drained = append(drained, host)
-		}
-	}
-	if !slices.Equal(plan.Drained, drained) {
-		t.Fatalf("hosts %v are listed as drained, but %v are", plan.Drained, drained)
-	}
-	if !slices.Equal(plan.Overloads, remaining) {
-		t.Fatalf("the %d overloads in the report aren't the %d that remain", len(plan.Overloads), len(remaining))
-	}
-	return plan
-}
-
-const noLimit = 1 << 30
-
 func TestClearsALargeFleet(t *testing.T) {
 	fleet, placement := sample.New(sample.Shape{Machines: 100_000, Hosts: 5_000, Hours: 168, Fill: 0.85})
 	plan := planAndAudit(t, fleet, placement, peaks.Options{Budget: noLimit})

@@ -2,33 +2,12 @@ package peaks_test
 
 import (
 	"errors"
-	"reflect"
 	"slices"
 	"strings"
 	"testing"
 
 	"example.com/peaks/peaks"
 )
-
-// Two day machines overload host 0, and host 1 is only busy at night.
-func dayAndNight() (peaks.Fleet, []int) {
-	return peaks.Fleet{
-		Machines: []peaks.Machine{
-			{CPU: []uint32{7, 1}, Memory: []uint32{4, 5}, Pinned: true},
-			{CPU: []uint32{7, 1}, Memory: []uint32{4, 4}},
-			{CPU: []uint32{1, 7}, Memory: []uint32{4, 4}},
-		},
-		Hosts: []peaks.Host{{CPU: 10, Memory: 8}, {CPU: 10, Memory: 8}},
-	}, []int{0, 0, 1}
-}
-
-func expectPlan(t *testing.T, fleet peaks.Fleet, placement []int, options peaks.Options, want peaks.Plan, end []int) {
-	t.Helper()
-	plan, err := peaks.Rebalance(fleet, placement, options)
-	if err != nil || !reflect.DeepEqual(plan, want) || !slices.Equal(placement, end) {
-		t.Errorf("got %+v, %v and %v, but wanted %+v and %v", plan, placement, err, want, end)
-	}
-}
 
 func TestMovesAndRewritesThePlacement(t *testing.T) {
 	fleet, placement := dayAndNight()

@@ -1,10 +1,8 @@
 package peaks_test
 
 import (
-	"math/rand/v2"
 	"slices"
 	"testing"
-	"time"
 
 	"example.com/peaks/peaks"
 	"example.com/peaks/sample"
@@ -13,79 +11,6 @@ import (
 // These fleets have many like hosts, so the best plan is known from the way that they're built.
 
 const ample = 1_000_000
-
-// rack is hosts with the same processor capacity, and machines of these sizes on each.
-type rack struct {
-	hosts, capacity int
-	machines        []int
-	marked          bool
-}
-
-func times(count, size int) []int { return slices.Repeat([]int{size}, count) }
-
-type site struct {
-	fleet     peaks.Fleet
-	placement []int
-	// A call may take ten seconds, and this much more.
-	grace time.Duration
-}
-
-func siteOf(racks ...rack) (s site) {
-	for _, each := range racks {
-		for range each.hosts {
-			for _, size := range each.machines {
-				s.fleet.Machines = append(s.fleet.Machines, peaks.Machine{CPU: []uint32{uint32(size)}, Memory: []uint32{0}})
-				s.placement = append(s.placement, len(s.fleet.Hosts))
-			}
-			s.fleet.Hosts = append(s.fleet.Hosts, peaks.Host{CPU: uint32(each.capacity), Memory: 10, Drain: each.marked})
-		}
-	}
-	return s
-}
-
-// renumbered returns the same site, with its hosts and its machines in a random order.
-func (s site) renumbered(rng *rand.Rand) (next site) {
-	hosts := rng.Perm(len(s.fleet.Hosts))
-	next.fleet.Hosts = make([]peaks.Host, len(hosts))
-	for was, host := range hosts {
-		next.fleet.Hosts[host] = s.fleet.Hosts[was]
-	}
-	for _, was := range rng.Perm(len(s.placement)) {
-		next.fleet.Machines = append(next.fleet.Machines, s.fleet.Machines[was])
-		next.placement = append(next.placement, hosts[s.placement[was]])
-	}
-	return next
-}
-
-// outcome counts a plan's moves, the hosts that end up overloaded or drained, and the machines that
-// are left on marked hosts.
-type outcome struct{ moves, overloaded, drained, left int }
-
-// plan returns an audited plan and its placement, and leaves the site as it is.
-func (s site) plan(t *testing.T, options peaks.Options) (peaks.Plan, []int) {
-	t.Helper()
-	end, start := slices.Clone(s.placement), time.Now()
-	plan := planAndAudit(t, s.fleet, end, options)
-	if took := time.Since(start); took > 10*time.Second+s.grace {
-		t.Errorf("%+v took %v", options, took)
-	}
-	return plan, end
-}
-
-func (s site) expect(t *testing.T, budget int, want outcome) peaks.Plan {
-	t.Helper()
-	plan, end := s.plan(t, peaks.Options{Budget: budget})
-	got := outcome{moves: len(plan.Moves), overloaded: len(plan.Overloads), drained: len(plan.Drained)}
-	for _, host := range end {
-		if s.fleet.Hosts[host].Drain {
-			got.left++
-		}
-	}
-	if got != want {
-		t.Errorf("%d hosts and a budget of %d gave %+v, and not %+v", len(s.fleet.Hosts), budget, got, want)
-	}
-	return plan
-}
 
 func TestRacks_DrainsMoreThanADozenHosts(t *testing.T) {
 	s := siteOf(
@@ -97,15 +22,6 @@ func TestRacks_DrainsMoreThanADozenHosts(t *testing.T) {
 	s.expect(t, ample, outcome{moves: 1_000, drained: 50})
 }
 
-// Five moves clear each of the first n hosts.
-func manyOverloads(n int) site {
-	return siteOf(
-		rack{hosts: n, capacity: 79, machines: times(20, 4)},
-		rack{hosts: n, capacity: 80, machines: times(80, 1)},
-		rack{hosts: 2 * n, capacity: 3},
-	)
-}
-
 func TestRacks_ClearsManyHostsThatNeedRoomMade(t *testing.T) {
 	s := manyOverloads(500)
 	s.expect(t, 5, outcome{moves: 5, overloaded: 499})
@@ -114,29 +30,12 @@ func TestRacks_ClearsManyHostsThatNeedRoomMade(t *testing.T) {
 	manyOverloads(100).expect(t, ample, outcome{moves: 500})
 }
 
-// A hundred moves drain each of the first n hosts.
-func largeDrain(n int) site {
-	return siteOf(
-		rack{hosts: n, capacity: 80, machines: times(20, 4), marked: true},
-		rack{hosts: n, capacity: 80, machines: times(80, 1)},
-		rack{hosts: 27 * n, capacity: 3},
-	)
-}
-
 func TestRacks_DrainsManyHostsThatNeedRoomMade(t *testing.T) {
 	s := largeDrain(100)
 	s.expect(t, 5, outcome{moves: 5, left: 1_999})
 	s.expect(t, 100, outcome{moves: 100, drained: 1, left: 1_980})
 	s.expect(t, 10_000, outcome{moves: 10_000, drained: 100})
 	s.expect(t, ample, outcome{moves: 10_000, drained: 100})
-}
-
-// amongHopeless puts the racks after n hosts whose overloads can't be lessened, and 20 full ones.
-func amongHopeless(n int, racks ...rack) site {
-	return siteOf(append([]rack{
-		{hosts: n, capacity: 1_000, machines: times(11, 100)},
-		{hosts: 20, capacity: 1_000, machines: times(10, 100)},
-	}, racks...)...)
 }
 
 func TestRacks_DrainsAmongHopelessHosts(t *testing.T) {

@@ -1,27 +1,14 @@
 package peaks_test
 
 import (
-	"errors"
 	"reflect"
 	"slices"
-	"strings"
 	"sync"
 	"testing"
 
 	"example.com/peaks/peaks"
 	"example.com/peaks/sample"
 )
-
-// expectStop checks all that a caller is promised of a call that stops.
-func expectStop(t *testing.T, reason string, plan peaks.Plan, err error, placement, start []int) {
-	t.Helper()
-	if !errors.Is(err, peaks.ErrStopped) || errors.Is(err, peaks.ErrInvalid) || !strings.Contains(err.Error(), reason) {
-		t.Errorf("wanted ErrStopped for %q, but got %v", reason, err)
-	}
-	if !reflect.DeepEqual(plan, peaks.Plan{}) || !slices.Equal(placement, start) {
-		t.Errorf("a call that stopped gave %+v, and left the placement as %v", plan, placement)
-	}
-}
 
 // The limit rises in small steps, so that the call gets further each time before it runs out.
 func TestRunningOutOfMemoryChangesNothing(t *testing.T) {

@@ -10,42 +10,6 @@ import (
 	"example.com/peaks/sample"
 )
 
-// auditWaves runs the waves as a controller would, and checks each at its fullest moment.
-func auditWaves(t *testing.T, fleet peaks.Fleet, start []int, options peaks.Options, plan peaks.Plan) {
-	t.Helper()
-	if !slices.Equal(slices.Concat(plan.Waves...), plan.Moves) {
-		t.Fatal("the waves aren't the list of moves")
-	}
-	residents, groups := residentsOf(fleet, start), groupsOf(fleet)
-	for at, wave := range plan.Waves {
-		if len(wave) == 0 || options.AtOnce > 0 && len(wave) > options.AtOnce {
-			t.Fatalf("wave %d has %d moves", at, len(wave))
-		}
-		parts, moving := map[int]int{}, map[int]bool{}
-		for _, move := range wave {
-			parts[move.From]++
-			parts[move.To]++
-			if moving[move.Machine] || max(parts[move.From], parts[move.To]) > options.PerHost {
-				t.Fatalf("%+v is one too many in wave %d", move, at)
-			}
-			for _, group := range groups[move.Machine] {
-				if slices.ContainsFunc(group, func(other int) bool { return residents[move.To][other] }) {
-					t.Fatalf("%+v may meet a rival in wave %d", move, at)
-				}
-			}
-			moving[move.Machine], residents[move.To][move.Machine] = true, true
-		}
-		for _, move := range wave {
-			if overloadsOn(fleet, move.To, residents[move.To]) != nil {
-				t.Fatalf("wave %d may overload host %d", at, move.To)
-			}
-		}
-		for _, move := range wave {
-			delete(residents[move.From], move.Machine)
-		}
-	}
-}
-
 func byMachine(moves []peaks.Move) []peaks.Move {
 	return slices.SortedStableFunc(slices.Values(moves), func(a, b peaks.Move) int {
 		return cmp.Compare(a.Machine, b.Machine)

@@ -24,7 +24,7 @@ func drawSizes(rng *rand.Rand, largest int) []int {
 	return sizes
 }
 
-func TestStaminaLastsToClearAllThatTheBudgetAllows(t *testing.T) {
+func TestEffortLastsToClearAllThatTheBudgetAllows(t *testing.T) {
 	rng := rand.New(rand.NewPCG(1, 0))
 	for _, n := range drawSizes(rng, 500) {
 		s, cleared := manyOverloads(n).renumbered(rng), 1+rng.IntN(n)
@@ -33,7 +33,7 @@ func TestStaminaLastsToClearAllThatTheBudgetAllows(t *testing.T) {
 	}
 }
 
-func TestStaminaLastsToDrainAllThatTheBudgetAllows(t *testing.T) {
+func TestEffortLastsToDrainAllThatTheBudgetAllows(t *testing.T) {
 	rng := rand.New(rand.NewPCG(2, 0))
 	for _, n := range drawSizes(rng, 100) {
 		s, gone := largeDrain(n).renumbered(rng), 1+rng.IntN(20*n)
@@ -43,7 +43,7 @@ func TestStaminaLastsToDrainAllThatTheBudgetAllows(t *testing.T) {
 }
 
 // Each overload takes ten moves to end, and five to lessen.
-func TestStaminaLastsToLessenAnOverload(t *testing.T) {
+func TestEffortLastsToLessenAnOverload(t *testing.T) {
 	rng := rand.New(rand.NewPCG(3, 0))
 	for _, n := range drawSizes(rng, 1_000) {
 		siteOf(
@@ -55,7 +55,7 @@ func TestStaminaLastsToLessenAnOverload(t *testing.T) {
 }
 
 // Each machine of 16 takes seven moves, and one of 99 fits nowhere.
-func TestStaminaLastsToMakeRoomTwoDeep(t *testing.T) {
+func TestEffortLastsToMakeRoomTwoDeep(t *testing.T) {
 	if !*allSizes {
 		t.Skip("slow/sizes.sh runs this")
 	}
@@ -75,7 +75,7 @@ func TestStaminaLastsToMakeRoomTwoDeep(t *testing.T) {
 }
 
 // Draining or consolidation can empty each host of 8, once room has been made on a host of 9.
-func TestStaminaLastsAmongHopelessOverloads(t *testing.T) {
+func TestEffortLastsAmongHopelessOverloads(t *testing.T) {
 	rng := rand.New(rand.NewPCG(5, 0))
 	for _, hopeless := range drawSizes(rng, 1_500) {
 		for _, marked := range []bool{false, true} {
