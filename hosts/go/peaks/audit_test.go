@@ -165,12 +165,15 @@ func auditWaves(t *testing.T, fleet peaks.Fleet, start []int, options peaks.Opti
 // are left on marked hosts.
 type outcome struct{ moves, overloaded, drained, left int }
 
+// timeLimit is how long a plan for a site and its audit should take.
+const timeLimit = 10 * time.Second
+
 // plan returns an audited plan and its placement, and leaves the site as it is.
-func (s site) plan(t *testing.T, options peaks.Options) (peaks.Plan, []int) {
+func (s site) plan(t *testing.T, limit time.Duration, options peaks.Options) (peaks.Plan, []int) {
 	t.Helper()
 	end, start := slices.Clone(s.placement), time.Now()
 	plan := planAndAudit(t, s.fleet, end, options)
-	if took := time.Since(start); took > 10*time.Second+s.grace {
+	if took := time.Since(start); took > limit {
 		t.Errorf("%+v took %v", options, took)
 	}
 	return plan, end
@@ -178,7 +181,12 @@ func (s site) plan(t *testing.T, options peaks.Options) (peaks.Plan, []int) {
 
 func (s site) expect(t *testing.T, budget int, want outcome) peaks.Plan {
 	t.Helper()
-	plan, end := s.plan(t, peaks.Options{Budget: budget})
+	return s.expectWithin(t, timeLimit, budget, want)
+}
+
+func (s site) expectWithin(t *testing.T, limit time.Duration, budget int, want outcome) peaks.Plan {
+	t.Helper()
+	plan, end := s.plan(t, limit, peaks.Options{Budget: budget})
 	got := outcome{moves: len(plan.Moves), overloaded: len(plan.Overloads), drained: len(plan.Drained)}
 	for _, host := range end {
 		if s.fleet.Hosts[host].Drain {

@@ -9,26 +9,22 @@ import (
 	"example.com/peaks/sample"
 )
 
-// oneHour returns machines that use no memory, and hosts that have 10 of it.
-func oneHour(machines, hosts []uint32, marked int) (fleet peaks.Fleet) {
-	for _, cpu := range machines {
-		fleet.Machines = append(fleet.Machines, peaks.Machine{CPU: []uint32{cpu}, Memory: []uint32{0}})
-	}
-	for host, cpu := range hosts {
-		fleet.Hosts = append(fleet.Hosts, peaks.Host{CPU: cpu, Memory: 10, Drain: host == marked})
-	}
-	return fleet
-}
-
 func TestAMarkedHostTakesNothing(t *testing.T) {
-	fleet := oneHour([]uint32{7, 6}, []uint32{10, 10}, 1)
+	fleet := siteOf(
+		rack{hosts: 1, capacity: 10, machines: []int{7, 6}},
+		rack{hosts: 1, capacity: 10, marked: true},
+	).fleet
 	want := peaks.Plan{Overloads: []peaks.Overload{{Resource: peaks.CPU, Load: 13, Capacity: 10}}, Drained: []int{1}}
 	expectPlan(t, fleet, []int{0, 0}, peaks.Options{Budget: 9}, want, []int{0, 0})
 	expectPlan(t, fleet, []int{0, 0}, peaks.Options{Budget: 0}, want, []int{0, 0})
 }
 
 func TestMakesRoomForADrain(t *testing.T) {
-	fleet := oneHour([]uint32{8, 3}, []uint32{10, 10, 4}, 0)
+	fleet := siteOf(
+		rack{hosts: 1, capacity: 10, machines: []int{8}, marked: true},
+		rack{hosts: 1, capacity: 10, machines: []int{3}},
+		rack{hosts: 1, capacity: 4},
+	).fleet
 	moves := []peaks.Move{{Machine: 1, From: 1, To: 2}, {Machine: 0, From: 0, To: 1}}
 	want := peaks.Plan{Moves: moves, Drained: []int{0}}
 	expectPlan(t, fleet, []int{0, 1}, peaks.Options{Budget: 9}, want, []int{1, 2})
@@ -91,11 +87,13 @@ func TestSmallBudgetsFinishADrainByAsFewMoves(t *testing.T) {
 // Trying to make room for each machine in turn would take minutes.
 func TestGivesUpQuicklyOnACrowdThatCannotLeave(t *testing.T) {
 	const crowd = 50_000
-	// Host 1 is full, so only the last machine, which is idle, can leave host 0.
-	fleet := oneHour(append(slices.Repeat([]uint32{3, 1}, crowd), 0), []uint32{3 * crowd, crowd}, 0)
-	placement := append(slices.Repeat([]int{0, 1}, crowd), 0)
+	// Host 1 is full, so only the idle machine can leave host 0.
+	s := siteOf(
+		rack{hosts: 1, capacity: 3 * crowd, machines: append(times(crowd, 3), 0), marked: true},
+		rack{hosts: 1, capacity: crowd, machines: times(crowd, 1)},
+	)
 	start := time.Now()
-	plan := planAndAudit(t, fleet, placement, peaks.Options{Budget: noLimit})
+	plan := planAndAudit(t, s.fleet, s.placement, peaks.Options{Budget: noLimit})
 	if took := time.Since(start); len(plan.Moves) != 1 || took > 30*time.Second {
 		t.Errorf("%d moves took %v", len(plan.Moves), took)
 	}

@@ -29,7 +29,7 @@ func TestEffortLastsToClearAllThatTheBudgetAllows(t *testing.T) {
 	for _, n := range drawSizes(rng, 500) {
 		s, cleared := manyOverloads(n).renumbered(rng), 1+rng.IntN(n)
 		s.expect(t, 5*cleared+rng.IntN(5), outcome{moves: 5 * cleared, overloaded: n - cleared})
-		s.expect(t, ample, outcome{moves: 5 * n})
+		s.expect(t, noLimit, outcome{moves: 5 * n})
 	}
 }
 
@@ -38,7 +38,7 @@ func TestEffortLastsToDrainAllThatTheBudgetAllows(t *testing.T) {
 	for _, n := range drawSizes(rng, 100) {
 		s, gone := largeDrain(n).renumbered(rng), 1+rng.IntN(20*n)
 		s.expect(t, 5*gone+rng.IntN(5), outcome{moves: 5 * gone, drained: gone / 20, left: 20*n - gone})
-		s.expect(t, ample, outcome{moves: 100 * n, drained: n})
+		s.expect(t, noLimit, outcome{moves: 100 * n, drained: n})
 	}
 }
 
@@ -68,8 +68,7 @@ func TestEffortLastsToMakeRoomTwoDeep(t *testing.T) {
 				rack{hosts: 8 * n, capacity: 8, machines: times(2, 4)},
 				rack{hosts: 16 * n, capacity: 4},
 			).renumbered(rng)
-			s.grace = time.Minute
-			s.expect(t, ample, outcome{moves: 28 * n, drained: n - stayers*n, left: stayers * n})
+			s.expectWithin(t, timeLimit+time.Minute, noLimit, outcome{moves: 28 * n, drained: n - stayers*n, left: stayers * n})
 		}
 	}
 }
@@ -88,7 +87,7 @@ func TestEffortLastsAmongHopelessOverloads(t *testing.T) {
 			for i, machine := range s.fleet.Machines {
 				s.fleet.Machines[i].Pinned = machine.CPU[0] == 1
 			}
-			plan, end := s.plan(t, peaks.Options{Budget: ample, Consolidate: !marked})
+			plan, end := s.plan(t, timeLimit, peaks.Options{Budget: noLimit, Consolidate: !marked})
 			if len(plan.Moves) != 2*n || slices.ContainsFunc(end, func(host int) bool { return s.fleet.Hosts[host].CPU == 8 }) {
 				t.Errorf("among %d hopeless hosts, %d to empty (marked: %v) got %d moves", hopeless, n, marked, len(plan.Moves))
 			}

@@ -3,13 +3,13 @@ package peaks_test
 import (
 	"math/rand/v2"
 	"slices"
-	"time"
 
 	"example.com/peaks/peaks"
 )
 
 // These are the fleets that the tests share, and the means to build more.
 
+// noLimit is a budget, or a limit for waves, that no test's plan reaches.
 const noLimit = 1 << 30
 
 // Two day machines overload host 0, and host 1 is only busy at night.
@@ -33,13 +33,13 @@ type rack struct {
 
 func times(count, size int) []int { return slices.Repeat([]int{size}, count) }
 
+// site is a fleet, and where its machines start.
 type site struct {
 	fleet     peaks.Fleet
 	placement []int
-	// A call may take ten seconds, and this much more.
-	grace time.Duration
 }
 
+// siteOf builds a fleet of one hour, whose machines use no memory and whose hosts have 10 of it.
 func siteOf(racks ...rack) (s site) {
 	for _, each := range racks {
 		for range each.hosts {

@@ -10,8 +10,6 @@ import (
 
 // These fleets have many like hosts, so the best plan is known from the way that they're built.
 
-const ample = 1_000_000
-
 func TestRacks_DrainsMoreThanADozenHosts(t *testing.T) {
 	s := siteOf(
 		rack{hosts: 50, capacity: 64, machines: times(4, 16), marked: true},
@@ -19,15 +17,15 @@ func TestRacks_DrainsMoreThanADozenHosts(t *testing.T) {
 		rack{hosts: 400, capacity: 8},
 	)
 	s.expect(t, 1_000, outcome{moves: 1_000, drained: 50})
-	s.expect(t, ample, outcome{moves: 1_000, drained: 50})
+	s.expect(t, noLimit, outcome{moves: 1_000, drained: 50})
 }
 
 func TestRacks_ClearsManyHostsThatNeedRoomMade(t *testing.T) {
 	s := manyOverloads(500)
 	s.expect(t, 5, outcome{moves: 5, overloaded: 499})
 	s.expect(t, 2_500, outcome{moves: 2_500})
-	s.expect(t, ample, outcome{moves: 2_500})
-	manyOverloads(100).expect(t, ample, outcome{moves: 500})
+	s.expect(t, noLimit, outcome{moves: 2_500})
+	manyOverloads(100).expect(t, noLimit, outcome{moves: 500})
 }
 
 func TestRacks_DrainsManyHostsThatNeedRoomMade(t *testing.T) {
@@ -35,7 +33,7 @@ func TestRacks_DrainsManyHostsThatNeedRoomMade(t *testing.T) {
 	s.expect(t, 5, outcome{moves: 5, left: 1_999})
 	s.expect(t, 100, outcome{moves: 100, drained: 1, left: 1_980})
 	s.expect(t, 10_000, outcome{moves: 10_000, drained: 100})
-	s.expect(t, ample, outcome{moves: 10_000, drained: 100})
+	s.expect(t, noLimit, outcome{moves: 10_000, drained: 100})
 }
 
 func TestRacks_DrainsAmongHopelessHosts(t *testing.T) {
@@ -55,7 +53,7 @@ func TestRacks_DrainsAmongHopelessHosts(t *testing.T) {
 
 func (s site) expectConsolidated(t *testing.T, most int) {
 	t.Helper()
-	plan, end := s.plan(t, peaks.Options{Budget: ample, Consolidate: true})
+	plan, end := s.plan(t, timeLimit, peaks.Options{Budget: noLimit, Consolidate: true})
 	slices.Sort(end)
 	if used := len(slices.Compact(end)); used > most || len(plan.Overloads) > 0 {
 		t.Errorf("%d hosts are in use where %d would do, and %d overloads remain", used, most, len(plan.Overloads))

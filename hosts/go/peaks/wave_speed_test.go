@@ -12,17 +12,18 @@ import (
 // make each wave look at every move that's waiting.
 
 // A lanes fleet has one hour for each of its first hosts, and that host only has room in that hour.
-// So a test can choose where each machine goes. The other hosts have no capacity, and are drained.
+// So a test can choose where each machine goes. The other hosts have no capacity, so they're
+// overloaded until all of their machines have left.
 type lanes struct {
 	fleet     peaks.Fleet
 	placement []int
 	hours     int
 }
 
-func newLanes(open, drained int) *lanes {
+func newLanes(open, overloaded int) *lanes {
 	const capacity = 1 << 24
 	l := &lanes{hours: open}
-	l.fleet.Hosts = make([]peaks.Host, open+drained)
+	l.fleet.Hosts = make([]peaks.Host, open+overloaded)
 	for host := range open {
 		l.fleet.Hosts[host].CPU = capacity
 		cpu := slices.Repeat([]uint32{capacity}, open)

@@ -43,13 +43,11 @@ func TestWavesOnlyChangeTheOrder(t *testing.T) {
 }
 
 func TestEachLimitReachesTheLibrary(t *testing.T) {
-	using := func(cpu uint32) peaks.Machine {
-		return peaks.Machine{CPU: []uint32{cpu}, Memory: []uint32{0}, Pinned: cpu == 10}
-	}
-	fleet := peaks.Fleet{
-		Machines: []peaks.Machine{using(10), using(6), using(6), using(6)},
-		Hosts:    slices.Repeat([]peaks.Host{{CPU: 10, Memory: 10}}, 4),
-	}
+	fleet := siteOf(
+		rack{hosts: 1, capacity: 10, machines: []int{10, 6, 6, 6}},
+		rack{hosts: 3, capacity: 10},
+	).fleet
+	fleet.Machines[0].Pinned = true
 	moves := []peaks.Move{{Machine: 1, To: 1}, {Machine: 2, To: 2}, {Machine: 3, To: 3}}
 	for limits, waves := range map[[2]int][][]peaks.Move{
 		{0, 0}: nil,
