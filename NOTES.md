@@ -29,6 +29,7 @@ the owner has accepted.
 ### Requests and moves
 - A profile with no hours is refused, since a machine of unknown load would seem to fit anywhere.
 - A machine that's listed twice in one group isn't kept apart from itself.
+- No move is spent on parting machines of one group that already share a host.
 - A load that equals the capacity isn't an overload.
 - An overloaded host takes nothing, even a machine that only works in its quiet hours.
 - A machine may be listed in more than one move, and each counts against the budget.
